@@ -1,0 +1,40 @@
+import cli
+import io
+import ./parse
+
+// Finds how often each stage of a pipeline must run, a repeating schedule, and each queue's size.
+//
+// FILE, or else standard input, has a line for each queue:
+//
+//   lidar 1 -> 4 mapper           a run of lidar adds 1 item, and a run of mapper takes 4
+//   mapper 4 -> 1 lidar start 4   this queue starts with 4 items
+data Options { file: cli.FileOrDash? }
+
+Options is cli.Cli { file as "FILE" }
+
+table Exit  | code: u8 {
+  done      | 0
+  bad_input | 2
+}
+
+fn complain(exit: Exit, message: Str) -> u8 {
+  io.print_error("balance: {message}")
+  exit.code
+}
+
+fn read_input(file: cli.FileOrDash?) -> List<u8> {
+  byte_order_mark = "\u{feff}"
+  input = io.reader_or_stdin(file?.path()).read_all()
+  input.strip_prefix(byte_order_mark) else input
+}
+
+fn main() -> u8 {
+  options = cli.read<Options>("balance") catch e { return cli.report(e) }
+  input = read_input(options.file) catch e { return complain(:bad_input, "{e}") }
+  pipeline = parse.pipeline_from(input) catch e { return complain(:bad_input, e.message()) }
+
+  Console.print(
+    "{pipeline.names.size.with_noun("stage")}, {pipeline.queues.size.with_noun("queue")}"
+  )
+  Exit.done.code
+}

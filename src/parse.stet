@@ -1,0 +1,74 @@
+// Reads a pipeline from text that has one queue on each line, such as
+// `lidar 1 -> 4 mapper start 2`.
+import ./pipeline { Items, Pipeline, Queue, Rate, Stage }
+
+pub table Mistake | message: Str {
+  not_a_queue     | "expected a queue, such as `lidar 1 -> 4 mapper` or `mapper 4 -> 1 lidar start 4`"
+  bad_name        | "a stage's name starts with a letter, and has only A-Z, a-z, 0-9, `_`, `-` and `.`"
+  bad_rate        | "a rate is a whole number from 1 to 2^63 - 1"
+  bad_start       | "the starting items are a whole number from 0 to 2^63 - 1"
+}
+
+pub type InvalidInput = bad_line(line: Int, mistake: Mistake) | no_queues
+
+pub fn InvalidInput.message(self) -> Text {
+  match self {
+    :bad_line(line, mistake) => "line {line}: {mistake.message}"
+    :no_queues => "the pipeline has no queues"
+  }
+}
+
+const name_bytes = ascii_set_where(c => c is 'a'..='z' | 'A'..='Z' | '0'..='9' | '_' | '-' | '.')
+
+// Stages are numbered in the order that they're first named.
+pub fn pipeline_from(input: [u8]) -> Pipeline {
+  var stages = Map<Text, Stage>(), queues = List<Queue>()
+  for index, text in input.split('\n').list() {
+    line = index + 1
+    (before_comment, _) = text.cut('#')
+    words = before_comment.words().list()
+    if words.is_empty() { continue }
+
+    queue = queue_from(words, line, edit stages) catch mistake {
+      fail InvalidInput.bad_line(line, mistake)
+    }
+
+    queues.push(queue)
+  }
+
+  if queues.is_empty() { fail InvalidInput.no_queues }
+  Pipeline(stages.keys(), queues)
+}
+
+fn queue_from(words: [[u8]], line: Int, edit stages: Map<Text, Stage>) -> Queue {
+  [producer, produces, "->", consumes, consumer, ..] = words else fail Mistake.not_a_queue
+  Queue {
+    line,
+    producer: stage_named(producer, edit stages),
+    produces: rate_from(produces),
+    consumer: stage_named(consumer, edit stages),
+    consumes: rate_from(consumes),
+    start: start_from(words[5..]),
+  }
+}
+
+fn stage_named(word: [u8], edit stages: Map<Text, Stage>) -> Stage {
+  name = word.utf8() else fail Mistake.bad_name
+  if not (word[0].is_letter() and word.all(byte => name_bytes.has(byte))) { fail Mistake.bad_name }
+
+  next = stages.size
+  stages.get_or_insert(name, next)
+}
+
+fn rate_from(word: [u8]) -> Rate {
+  number = word.parse_digits(10) else fail Mistake.bad_rate
+  Rate.of(number) else fail Mistake.bad_rate
+}
+
+fn start_from(words: [[u8]]) -> Items {
+  match words {
+    [] => 0
+    ["start", items] => items.parse_digits(10) else fail Mistake.bad_start
+    else => fail Mistake.not_a_queue
+  }
+}

@@ -1,0 +1,43 @@
+test "reads queues, and skips comments and blank lines" {
+  pipeline =
+    pipeline_from("# Mapping\n\nlidar 1 -> 4 map_2\r\n map_2\t4 -> 1 lidar start 5 # poses")
+  expect pipeline.names == ["lidar", "map_2"]
+  expect pipeline.queues == [
+    Queue { line: 3, producer: 0, produces: 1, consumer: 1, consumes: 4, start: 0 },
+    Queue { line: 4, producer: 1, produces: 4, consumer: 0, consumes: 1, start: 5 },
+  ]
+}
+
+test "any numbers read back as they were written" (produces: Rate, consumes: Rate, start: Items) {
+  expect pipeline_from("a {produces} -> {consumes} a start {start}").queues
+    == [Queue { line: 1, producer: 0, produces, consumer: 0, consumes, start }]
+}
+
+test "a mistake is reported with its line" {
+  (text, mistake) = each(
+    ("a 1 -> 1", Mistake.not_a_queue),
+    ("a 1 <- 1 b", Mistake.not_a_queue),
+    ("a 1 -> 1 b 4", Mistake.not_a_queue),
+    ("a 1 -> 1 b start", Mistake.not_a_queue),
+    ("a 1 -> 1 b start 4 5", Mistake.not_a_queue),
+    ("1 a -> 1 b", Mistake.bad_name),
+    ("a 1 -> 1 b,", Mistake.bad_name),
+    ("a 0 -> 1 b", Mistake.bad_rate),
+    ("a 1 -> -1 b", Mistake.bad_rate),
+    ("a 1.5 -> 1 b", Mistake.bad_rate),
+    ("a 9223372036854775808 -> 1 b", Mistake.bad_rate),
+    ("a 1 -> 1 b start -1", Mistake.bad_start),
+    ("a 1 -> 1 b start 9223372036854775808", Mistake.bad_start),
+  )
+
+  expect pipeline_from("x 1 -> 1 y\n{text}\n") fails InvalidInput.bad_line(2, mistake)
+}
+
+expect pipeline_from("") fails InvalidInput.no_queues
+expect pipeline_from("# nothing yet\n") fails InvalidInput.no_queues
+
+test "damaged input is read or refused, without a panic" (position: u8, byte: u8) {
+  var input = copy "a 1 -> 4 b # scans\nb 4 -> 1 a start 4\n".bytes
+  input[Int(position) % input.size] = byte
+  _ = pipeline_from(input) catch _ {}
+}
