@@ -1,6 +1,9 @@
 import cli
 import io
+import ./forest { Forest }
 import ./parse
+import ./rates
+import ./report
 
 // Finds how often each stage of a pipeline must run, a repeating schedule, and each queue's size.
 //
@@ -12,9 +15,10 @@ data Options { file: cli.FileOrDash? }
 
 Options is cli.Cli { file as "FILE" }
 
-table Exit  | code: u8 {
-  done      | 0
-  bad_input | 2
+table Exit   | code: u8 {
+  done       | 0
+  bad_input  | 2
+  mismatched | 3
 }
 
 fn complain(exit: Exit, message: Str) -> u8 {
@@ -32,6 +36,9 @@ fn main() -> u8 {
   options = cli.read<Options>("balance") catch e { return cli.report(e) }
   input = read_input(options.file) catch e { return complain(:bad_input, "{e}") }
   pipeline = parse.pipeline_from(input) catch e { return complain(:bad_input, e.message()) }
+  _ = rates.relative_runs(pipeline, Forest.of(pipeline)) catch found {
+    return complain(:mismatched, report.mismatch(pipeline, found))
+  }
 
   Console.print(
     "{pipeline.names.size.with_noun("stage")}, {pipeline.queues.size.with_noun("queue")}"

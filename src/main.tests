@@ -31,3 +31,33 @@ test "input that can't be read exits with 2" with scenarios {
     expect run_command("one two").exit_code == 2
   })
 }
+
+test "mismatched rates exit with 3, and show both routes" with scenarios {
+  with_tool(() => {
+    input = "camera 1 -> 1 detector\ncamera 1 -> 3 tracker\ndetector 2 -> 4 tracker start 1"
+    expect run_command("", input: input) == CommandResult {
+      exit_code: 3,
+      stderr: """
+        balance: mismatched rates between detector and tracker
+        This queue needs 2 runs of detector for every 1 of tracker:
+          line 3: detector 2 -> 4 tracker start 1
+        But these together need 3 runs of detector for every 1 of tracker:
+          line 1: camera 1 -> 1 detector
+          line 2: camera 1 -> 3 tracker
+
+        """,
+    }
+
+    expect run_command("", input: "a 2 -> 1 b\na 3 -> 1 b").stderr
+      .contains("But this one needs 1 run of a for every 2 of b:\n  line 1: a 2 -> 1 b\n")
+
+    expect run_command("", input: "filter 2 -> 1 filter start 1") == CommandResult {
+      exit_code: 3,
+      stderr: """
+        balance: mismatched rates: filter doesn't take from its own queue as many items as it adds
+          line 1: filter 2 -> 1 filter start 1
+
+        """,
+    }
+  })
+}

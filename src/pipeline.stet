@@ -16,7 +16,17 @@ pub data Queue {
   start: Items,  // what it holds before any stage runs
 }
 
-pub type Pipeline { pub readonly names: List<Text>, pub readonly queues: List<Queue> }
+// Given the stage at one end of the queue, returns the stage at the other.
+pub fn Queue.across_from(self, stage: Stage) -> Stage {
+  if stage == @producer { @consumer } else { @producer }
+}
+
+pub type Pipeline {
+  pub readonly names: List<Text>,
+  pub readonly queues: List<Queue>,
+  // For each stage, the positions of the queues that it adds to or takes from.
+  pub readonly queues_at: List<List<Size>>,
+}
   claim every queue in @queues {
     queue.producer < @names.size and queue.consumer < @names.size
   }
@@ -24,5 +34,11 @@ pub type Pipeline { pub readonly names: List<Text>, pub readonly queues: List<Qu
 pub fn Pipeline.new(take names: List<Text>, take queues: List<Queue>) -> Pipeline {
   require queues.all(queue => queue.producer < names.size and queue.consumer < names.size)
 
-  Pipeline { names, queues }
+  var queues_at = List.filled(names.size, List<Size>())
+  for index, queue in queues {
+    queues_at[queue.producer].push(index)
+    if queue.consumer != queue.producer { queues_at[queue.consumer].push(index) }
+  }
+
+  Pipeline { names, queues, queues_at }
 }

@@ -1,0 +1,65 @@
+// A spanning tree for each connected part of a pipeline, whichever way its queues point. The rates
+// along a tree fix how often each of its stages runs, compared with its root.
+import ./pipeline { Pipeline, Queue, Stage }
+
+pub data Place {
+  root: Stage,
+  depth: Size,
+  link: Queue?,  // the queue that leads toward the root, which the root itself lacks
+}
+
+pub data Forest {
+  places: List<Place>,  // for each stage
+  order: List<Stage>,   // every stage, after the one that it's linked to
+}
+
+// The search is breadth-first, which keeps the paths in a report short.
+pub fn Forest.of(pipeline: Pipeline) -> Forest {
+  count = pipeline.names.size
+  var places = List.filled_by(count, stage => Place { root: stage, depth: 0, link: none })
+  var order = List<Stage>(), is_placed = List.filled(count, false), visited = 0
+  for root in 0..count {
+    if is_placed[root] { continue }
+    is_placed[root] = true
+    order.push(root)
+
+    while visited < order.size {
+      stage = order[visited]
+      visited += 1
+      for index in pipeline.queues_at[stage] {
+        queue = pipeline.queues[index]
+        next = queue.across_from(stage)
+        if is_placed[next] { continue }
+        is_placed[next] = true
+        order.push(next)
+        places[next] = Place {
+          root: places[stage].root,
+          depth: places[stage].depth + 1,
+          link: queue,
+        }
+      }
+    }
+  }
+
+  Forest { places, order }
+}
+
+// Returns the tree's queues that lead from one stage to another in the same part.
+pub fn Forest.path(self, from: Stage, to: Stage) -> List<Queue> {
+  var near = from, far = to, outward = List<Queue>(), inward = List<Queue>()
+  while near != far {
+    if @places[near].depth >= @places[far].depth {
+      near = @climb(near, edit outward)
+    } else {
+      far = @climb(far, edit inward)
+    }
+  }
+
+  outward + inward.reversed()
+}
+
+fn Forest.climb(self, stage: Stage, edit trail: List<Queue>) -> Stage {
+  link = @places[stage].link else panic("a path was asked for between separate parts")
+  trail.push(link)
+  link.across_from(stage)
+}

@@ -1,0 +1,37 @@
+// Puts the results into words.
+import ./pipeline { Pipeline, Queue }
+import ./rates { Mismatch }
+import ./ratio { Ratio }
+
+pub fn mismatch(pipeline: Pipeline, found: Mismatch) -> Text {
+  producer = pipeline.names[found.queue.producer]
+  consumer = pipeline.names[found.queue.consumer]
+  if found.path.is_empty() {
+    return """
+      mismatched rates: {producer} doesn't take from its own queue as many items as it adds
+      {quoted(pipeline, found.queue)}
+      """
+  }
+
+  others = if found.path.size == 1 { "this one needs" } else { "these together need" }
+  """
+    mismatched rates between {producer} and {consumer}
+    This queue needs {pace(found.by_queue, producer, consumer)}:
+    {quoted(pipeline, found.queue)}
+    But {others} {pace(found.by_path, producer, consumer)}:
+    {found.path.map(queue => quoted(pipeline, queue)).join("\n")}
+    """
+}
+
+fn pace(ratio: Ratio, producer: Str, consumer: Str) -> Text {
+  noun = if ratio.denominator.to_u64() == 1 { "run" } else { "runs" }
+  "{ratio.denominator} {noun} of {producer} for every {ratio.numerator} of {consumer}"
+}
+
+// Returns the queue as its line declares it.
+fn quoted(pipeline: Pipeline, queue: Queue) -> Text {
+  producer = pipeline.names[queue.producer]
+  consumer = pipeline.names[queue.consumer]
+  start = if queue.start > 0 { " start {queue.start}" } else { "" }
+  "  line {queue.line}: {producer} {queue.produces} -> {queue.consumes} {consumer}{start}"
+}
