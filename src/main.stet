@@ -1,6 +1,6 @@
 import cli
 import io
-import ./forest { Forest }
+import ./balance
 import ./parse
 import ./rates
 import ./report
@@ -15,10 +15,12 @@ data Options { file: cli.FileOrDash? }
 
 Options is cli.Cli { file as "FILE" }
 
-table Exit   | code: u8 {
-  done       | 0
-  bad_input  | 2
-  mismatched | 3
+table Exit      | code: u8 {
+  done          | 0
+  bad_input     | 2
+  mismatched    | 3
+  too_many_runs | 5
+  output_lost   | 101
 }
 
 fn complain(exit: Exit, message: Str) -> u8 {
@@ -36,12 +38,16 @@ fn main() -> u8 {
   options = cli.read<Options>("balance") catch e { return cli.report(e) }
   input = read_input(options.file) catch e { return complain(:bad_input, "{e}") }
   pipeline = parse.pipeline_from(input) catch e { return complain(:bad_input, e.message()) }
-  _ = rates.relative_runs(pipeline, Forest.of(pipeline)) catch found {
-    return complain(:mismatched, report.mismatch(pipeline, found))
+  balanced = balance.solve(pipeline) catch fault {
+    return match fault {
+      rates.Mismatch(found) => complain(:mismatched, report.mismatch(pipeline, found))
+      balance.TooManyRuns(_) => complain(:too_many_runs, report.too_many_runs)
+    }
   }
 
-  Console.print(
-    "{pipeline.names.size.with_noun("stage")}, {pipeline.queues.size.with_noun("queue")}"
-  )
+  io.with_stdout(add => add(report.runs(balanced))) catch e {
+    return complain(:output_lost, "the output is incomplete: {e}")
+  }
+
   Exit.done.code
 }

@@ -10,7 +10,8 @@ fn with_tool(scene: fn()) {
 test "reads a file or standard input, with or without a byte-order mark" with scenarios {
   with_tool(() => {
     from_file = run_command("mapping.txt")
-    expect from_file.exit_code == 0 and from_file.stdout.contains("2 stages")
+    expect from_file.exit_code == 0
+      and from_file.stdout.starts_with("Stage   Runs\nlidar      4\nmapper     1\n")
     expect run_command("", input: mapping) == from_file
     expect run_command("-", input: mapping) == from_file
     expect run_command("", input: "\u{feff}{mapping}") == from_file
@@ -58,6 +59,15 @@ test "mismatched rates exit with 3, and show both routes" with scenarios {
           line 1: filter 2 -> 1 filter start 1
 
         """,
+    }
+  })
+}
+
+test "runs that can't be counted exit with 5" with scenarios {
+  with_tool(() => {
+    expect run_command("", input: "a {1 << 62} -> 1 b\nb 2 -> 1 c") == CommandResult {
+      exit_code: 5,
+      stderr: "balance: the rates match, but a stage would run 2^63 times or more in one schedule\n",
     }
   })
 }

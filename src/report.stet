@@ -1,7 +1,18 @@
 // Puts the results into words.
+import unicode
+import ./balance { Balanced }
 import ./pipeline { Pipeline, Queue }
 import ./rates { Mismatch }
 import ./ratio { Ratio }
+
+pub const too_many_runs =
+  "the rates match, but a stage would run 2^63 times or more in one schedule"
+
+pub fn runs(balanced: Balanced) -> Text {
+  var rows: List<List<Text>> = [["Stage", "Runs"]]
+  for stage, name in balanced.pipeline.names { rows.push([name, "{balanced.runs[stage]}"]) }
+  unicode.format_table(rows, [:left, :right])
+}
 
 pub fn mismatch(pipeline: Pipeline, found: Mismatch) -> Text {
   producer = pipeline.names[found.queue.producer]
