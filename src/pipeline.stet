@@ -1,4 +1,5 @@
 // A pipeline's stages, and the queues between them.
+import graph
 
 // A stage is known by its position in `Pipeline.names`.
 pub type Stage = Size
@@ -41,4 +42,11 @@ pub fn Pipeline.new(take names: List<Text>, take queues: List<Queue>) -> Pipelin
   }
 
   Pipeline { names, queues, queues_at }
+}
+
+// Groups the stages that lie on a loop together. Groups that are further downstream come first.
+pub fn Pipeline.loop_groups(self) -> graph.Components {
+  edges = @queues.map(queue => (Int(queue.producer), Int(queue.consumer)))
+  flow = graph.Graph.from_edges(@names.size, edges) else panic("over 2^30 stages or queues")
+  flow.strongly_connected_components()
 }

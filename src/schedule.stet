@@ -1,0 +1,169 @@
+// Chooses the order of the runs.
+//
+// Each queue is allowed some room. A stage that lacks input or room waits for the stage at the
+// other end of that queue, which may wait for another, and the first one that's free runs. If the
+// waits come round in a circle and one of them is for room, that queue is given more. If they're
+// all for input, the loop has stalled. This is Parks's method for process networks.
+import ./balance { Balanced }
+import ./pipeline { Queue, Stage }
+import ./progress { Progress }
+import ./stall { Stall }
+
+// A stage runs this many times in a row.
+pub data Step { stage: Stage, times: Int }
+
+// A stage can't run because of the queue at this position.
+data Wait { stage: Stage, queue: Size }
+
+// Gives out a schedule a step at a time, since a few lines of input can call for billions.
+pub type Scheduler { pub readonly progress: Progress, policy: Policy }
+
+// Starts each queue with the least room that any schedule could need.
+pub fn Scheduler.new(take balanced: Balanced) -> Scheduler {
+  policy = Policy(balanced, balanced.pipeline.queues.map(least_room))
+  Scheduler { progress: Progress(balanced), policy }
+}
+
+// Returns none when the schedule is complete. Fails with a Stall.
+pub fn Scheduler.next(edit self) -> Step? {
+  stage = @policy.free_stage(@progress) else return none
+  var times = 0
+  loop {
+    ran = @progress.run(stage, @policy.runs_with_room(@progress, stage))
+    if ran == 0 { panic("a stage was chosen that couldn't run") }
+    times += ran
+    @policy.cleared[stage] = 0
+
+    // It's chosen again if one of its queues has just been given more room.
+    if @policy.free_stage(@progress) != stage { return Step { stage, times } }
+  }
+}
+
+// A queue's level only moves by multiples of the gcd of its rates. Every schedule takes it to the
+// highest such level that's still too low for the consumer, or else above it, and then adds to it.
+fn least_room(queue: Queue) -> i128 {
+  unit = queue.produces.gcd(queue.consumes)
+  highest_short = i128(queue.consumes) - unit + queue.start % unit
+  max(highest_short + queue.produces, queue.start)
+}
+
+type Policy {
+  room: List<i128>,         // for each queue
+  goals: List<Stage>,       // the stages to finish, last first
+  waits: List<Wait>,        // each waits for the stage of the next
+  waiting_at: List<Size?>,  // for each stage, its position in `waits`
+  // For each stage, how many of its queues are known not to block it. Only its own run undoes that.
+  cleared: List<Size>,
+}
+
+// Downstream stages are finished first, so that items are pulled through and don't sit in queues.
+fn Policy.new(balanced: Balanced, take room: List<i128>) -> Policy {
+  count = balanced.runs.size
+  Policy {
+    room,
+    goals: balanced.pipeline.loop_groups().order.reversed().map(stage => Size(stage)),
+    waits: [],
+    waiting_at: List.filled(count, none),
+    cleared: List.filled(count, Size(0)),
+  }
+}
+
+// Returns a stage that has input and room for a run, or none if every stage is finished.
+fn Policy.free_stage(edit self, progress: Progress) -> Stage? {
+  loop {
+    stage = try @awaited_stage(progress)
+    if @waiting_at[stage] is some(position) {
+      @break_circle(progress, position)
+      continue
+    }
+
+    wait = @first_wait(progress, stage) else return stage
+    @waiting_at[stage] = @waits.size
+    @waits.push(wait)
+  }
+}
+
+// Returns the stage that the last wait is for, or the next goal if nothing is waiting.
+fn Policy.awaited_stage(edit self, progress: Progress) -> Stage? {
+  while @waits.last() is some(wait) {
+    if @shortage(progress, wait) > 0 { return queue_of(progress, wait).across_from(wait.stage) }
+    @end_waits_from(@waits.size - 1)
+  }
+
+  while @goals.last() is some(goal) and progress.runs_left(goal) == 0 { _ = @goals.pop() }
+  @goals.last()
+}
+
+fn Policy.first_wait(edit self, progress: Progress, stage: Stage) -> Wait? {
+  queues = progress.balanced.pipeline.queues_at[stage]
+  while @cleared[stage] < queues.size {
+    wait = Wait { stage, queue: queues[@cleared[stage]] }
+    if @shortage(progress, wait) > 0 { return wait }
+    @cleared[stage] += 1
+  }
+
+  none
+}
+
+// Returns how many more items, or how much more room, the stage needs in that queue for one run.
+fn Policy.shortage(self, progress: Progress, wait: Wait) -> i128 {
+  queue = queue_of(progress, wait)
+  held = progress.held(queue)
+  if wait.stage == queue.consumer {
+    queue.consumes - held
+  } else {
+    held + queue.produces - @room[wait.queue]
+  }
+}
+
+fn Policy.runs_with_room(self, progress: Progress, stage: Stage) -> Int {
+  var times = progress.runs_left(stage)
+  for index in progress.balanced.pipeline.queues_at[stage] {
+    queue = progress.balanced.pipeline.queues[index]
+    if queue.consumer == stage { continue }
+
+    fitting = (@room[index] - progress.held(queue)) / queue.produces
+    if fitting < times { times = Int(fitting) }
+  }
+
+  times
+}
+
+// The waits from `first` on form a circle. Gives more room to the full queue among them that needs
+// the least, or fails with a Stall if there's none.
+fn Policy.break_circle(edit self, progress: Progress, first: Size) {
+  circle = copy @waits[first..]
+  growths = List.filled_by(circle.size, at => {
+    @growth(progress, circle[at], circle[(at + circle.size - 1) % circle.size])
+  })
+
+  cheapest = growths.filter_map(growth => growth).min() else fail Stall {
+    queues: circle.reversed().map(wait => queue_of(progress, wait)),
+    done: progress.done,
+  }
+
+  at = growths.find(cheapest) else panic("the least growth is one of them")
+  @room[circle[at].queue] += cheapest
+  @end_waits_from(first + at)
+}
+
+// Returns the room to add for `wait`'s stage to run until `waiter`, which waits for that stage, is
+// satisfied. Returns none if the wait is for input.
+fn Policy.growth(self, progress: Progress, wait: Wait, waiter: Wait) -> i128? {
+  full = queue_of(progress, wait)
+  if wait.stage == full.consumer { return none }
+
+  shared = queue_of(progress, waiter)
+  rate = if wait.stage == shared.producer { shared.produces } else { shared.consumes }
+  runs = (@shortage(progress, waiter) + rate - 1) / rate
+  @shortage(progress, wait) + (runs - 1) * full.produces
+}
+
+fn Policy.end_waits_from(edit self, first: Size) {
+  for wait in @waits[first..] { @waiting_at[wait.stage] = none }
+  @waits.truncate(first)
+}
+
+fn queue_of(progress: Progress, wait: Wait) -> Queue {
+  progress.balanced.pipeline.queues[wait.queue]
+}

@@ -1,0 +1,38 @@
+import ./balance
+import ./parse
+
+// Returns the schedule, as in "4a b", and the most that each queue held.
+fn plan(text: Str) -> (Text, List<i128>) {
+  pipeline = parse.pipeline_from(text)
+  var scheduler = Scheduler(balance.solve(pipeline)), words = List<Text>()
+  while scheduler.next() is some(step) {
+    name = pipeline.names[step.stage]
+    words.push(if step.times == 1 { name } else { "{step.times}{name}" })
+  }
+
+  (words.join(" "), scheduler.progress.peaks)
+}
+
+expect plan("a 1 -> 4 b") == ("4a b", [4])
+expect plan("a 2 -> 3 b") == ("2a b a b", [4])
+expect plan("a 1 -> 1 a start 1\na 1 -> 3 b") == ("3a b", [1, 3])
+
+test "items are pulled through, whatever the order of the lines" {
+  expect plan("a 1 -> 1 b\nb 1 -> 1 c\nc 1 -> 2 d").0 == "a b c a b c d"
+  expect plan("c 1 -> 2 d\nb 1 -> 1 c\na 1 -> 1 b").0 == "a b c a b c d"
+}
+
+test "the textbook converter gets its known least sizes" {
+  expect plan("cd 1 -> 1 a\na 2 -> 3 b\nb 2 -> 7 c\nc 8 -> 7 d\nd 5 -> 1 dat").1 == [1, 4, 8, 14, 5]
+}
+
+test "a bypass grows in one go to hold what the slow route gathers" {
+  n = 1_000_000_000_000
+  expect plan("a 1 -> {n} b\nb {n} -> 1 c\na 1 -> 1 c") == ("{n}a b {n}c", [n, n, n])
+}
+
+test "a loop runs with just enough starting items, and stalls with one fewer" {
+  expect plan("a 2 -> 3 b\nb 3 -> 2 a start 4") == ("2a b a b", [4, 4])
+  expect plan("a 2 -> 3 b\nb 3 -> 2 a start 3") fails Stall { done: [1, 0], .. }
+  expect plan("a 2 -> 2 a start 1") fails Stall { done: [0], .. }
+}
