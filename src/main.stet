@@ -1,9 +1,8 @@
 import cli
 import io
-import ./balance
 import ./parse
-import ./rates
 import ./report
+import ./verdict
 
 // Finds how often each stage of a pipeline must run, a repeating schedule, and each queue's size.
 //
@@ -19,6 +18,7 @@ table Exit      | code: u8 {
   done          | 0
   bad_input     | 2
   mismatched    | 3
+  stalled       | 4
   too_many_runs | 5
   output_lost   | 101
 }
@@ -38,11 +38,11 @@ fn main() -> u8 {
   options = cli.read<Options>("balance") catch e { return cli.report(e) }
   input = read_input(options.file) catch e { return complain(:bad_input, "{e}") }
   pipeline = parse.pipeline_from(input) catch e { return complain(:bad_input, e.message()) }
-  balanced = balance.solve(pipeline) catch fault {
-    return match fault {
-      rates.Mismatch(found) => complain(:mismatched, report.mismatch(pipeline, found))
-      balance.TooManyRuns(_) => complain(:too_many_runs, report.too_many_runs)
-    }
+  balanced = match verdict.judge(pipeline) {
+    :runnable(solution) => solution
+    :mismatched(found) => return complain(:mismatched, report.mismatch(pipeline, found))
+    :stalled(found) => return complain(:stalled, report.stalled_loop(pipeline, found))
+    :too_many_runs => return complain(:too_many_runs, report.too_many_runs)
   }
 
   io.with_stdout(add => add(report.runs(balanced))) catch e {

@@ -71,3 +71,21 @@ test "runs that can't be counted exit with 5" with scenarios {
     }
   })
 }
+
+test "a stalled loop exits with 4, and shows what each stage is waiting for" with scenarios {
+  with_tool(() => {
+    expect run_command("", input: "lidar 1 -> 4 mapper\nmapper 4 -> 1 lidar start 3")
+      == CommandResult {
+        exit_code: 4,
+        stderr: """
+          balance: stalled loop: lidar -> mapper -> lidar
+          The rates match, but these queues start with too few items to keep it going:
+            line 1: lidar 1 -> 4 mapper
+              mapper never runs: it needs 4, and the queue holds 3
+            line 2: mapper 4 -> 1 lidar start 3
+              lidar stops after run 3: it needs 1, and the queue holds 0
+
+          """,
+      }
+  })
+}

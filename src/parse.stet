@@ -1,6 +1,6 @@
 // Reads a pipeline from text that has one queue on each line, such as
 // `lidar 1 -> 4 mapper start 2`.
-import ./pipeline { Items, Pipeline, Queue, Rate, Stage }
+import ./pipeline { Count, Pipeline, Queue, Rate, Stage }
 
 pub table Mistake | message: Str {
   not_a_queue     | "expected a queue, such as `lidar 1 -> 4 mapper` or `mapper 4 -> 1 lidar start 4`"
@@ -65,7 +65,7 @@ fn rate_from(word: [u8]) -> Rate {
   Rate.of(number) else fail Mistake.bad_rate
 }
 
-fn start_from(words: [[u8]]) -> Items {
+fn start_from(words: [[u8]]) -> Count {
   match words {
     [] => 0
     ["start", items] => items.parse_digits(10) else fail Mistake.bad_start

@@ -8,7 +8,7 @@ test "reads queues, and skips comments and blank lines" {
   ]
 }
 
-test "any numbers read back as they were written" (produces: Rate, consumes: Rate, start: Items) {
+test "any numbers read back as they were written" (produces: Rate, consumes: Rate, start: Count) {
   expect pipeline_from("a {produces} -> {consumes} a start {start}").queues
     == [Queue { line: 1, producer: 0, produces, consumer: 0, consumes, start }]
 }

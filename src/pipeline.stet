@@ -6,7 +6,7 @@ pub type Stage = Size
 
 // How many items one run of a stage adds to a queue, or takes from it.
 pub type Rate = Int where it >= 1
-pub type Items = Int where it >= 0
+pub type Count = Int where it >= 0
 
 pub data Queue {
   line: Int,  // where the input declares it
@@ -14,12 +14,18 @@ pub data Queue {
   produces: Rate,
   consumer: Stage,
   consumes: Rate,
-  start: Items,  // what it holds before any stage runs
+  start: Count,  // what it holds before any stage runs
 }
 
 // Given the stage at one end of the queue, returns the stage at the other.
 pub fn Queue.across_from(self, stage: Stage) -> Stage {
   if stage == @producer { @consumer } else { @producer }
+}
+
+// Returns what the queue holds once each stage has run as often as `done` says. A rate times a
+// number of runs may not fit in an Int, but it always fits in an i128.
+pub fn Queue.held_after(self, done: [Count]) -> i128 {
+  i128(@produces) * done[@producer] - i128(@consumes) * done[@consumer] + @start
 }
 
 pub type Pipeline {
@@ -49,4 +55,10 @@ pub fn Pipeline.loop_groups(self) -> graph.Components {
   edges = @queues.map(queue => (Int(queue.producer), Int(queue.consumer)))
   flow = graph.Graph.from_edges(@names.size, edges) else panic("over 2^30 stages or queues")
   flow.strongly_connected_components()
+}
+
+// Returns the same stages, with only the queues that are part of a loop.
+pub fn Pipeline.only_loops(self) -> Pipeline {
+  groups = @loop_groups().labels
+  Pipeline(@names, @queues.filter(queue => groups[queue.producer] == groups[queue.consumer]))
 }

@@ -1,9 +1,7 @@
 // The state of a pipeline partway through a schedule. Every run goes through here, so whatever
 // order a scheduler picks, it can't starve a stage, run one too often or miss a queue's peak.
 import ./balance { Balanced }
-import ./pipeline { Queue, Stage }
-
-pub type Count = Int where it >= 0
+import ./pipeline { Count, Queue, Stage }
 
 pub type Progress {
   pub readonly balanced: Balanced,
@@ -17,12 +15,7 @@ pub fn Progress.new(take balanced: Balanced) -> Progress {
   Progress { balanced, done, peaks }
 }
 
-// A rate times a number of runs may not fit in an Int, but it always fits in an i128.
-pub fn Progress.held(self, queue: Queue) -> i128 {
-  added = i128(queue.produces) * @done[queue.producer]
-  taken = i128(queue.consumes) * @done[queue.consumer]
-  added - taken + queue.start
-}
+pub fn Progress.held(self, queue: Queue) -> i128 { queue.held_after(@done) }
 
 pub fn Progress.runs_left(self, stage: Stage) -> Int { @balanced.runs[stage] - @done[stage] }
 

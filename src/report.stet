@@ -4,6 +4,7 @@ import ./balance { Balanced }
 import ./pipeline { Pipeline, Queue }
 import ./rates { Mismatch }
 import ./ratio { Ratio }
+import ./stall { Stall }
 
 pub const too_many_runs =
   "the rates match, but a stage would run 2^63 times or more in one schedule"
@@ -37,6 +38,25 @@ pub fn mismatch(pipeline: Pipeline, found: Mismatch) -> Text {
 fn pace(ratio: Ratio, producer: Str, consumer: Str) -> Text {
   noun = if ratio.denominator.to_u64() == 1 { "run" } else { "runs" }
   "{ratio.denominator} {noun} of {producer} for every {ratio.numerator} of {consumer}"
+}
+
+pub fn stalled_loop(pipeline: Pipeline, found: Stall) -> Text {
+  stages = found.queues.map(queue => pipeline.names[queue.producer])
+  var text = """
+    stalled loop: {stages.join(" -> ")} -> {stages[0]}
+    The rates match, but these queues start with too few items to keep it going:
+    """
+
+  for queue in found.queues {
+    consumer = pipeline.names[queue.consumer]
+    runs = found.done[queue.consumer]
+    outcome = if runs == 0 { "never runs" } else { "stops after run {runs}" }
+    held = queue.held_after(found.done)
+    text.add("\n{quoted(pipeline, queue)}")
+    text.add("\n    {consumer} {outcome}: it needs {queue.consumes}, and the queue holds {held}")
+  }
+
+  text
 }
 
 // Returns the queue as its line declares it.

@@ -24,6 +24,12 @@ pub fn Scheduler.new(take balanced: Balanced) -> Scheduler {
   Scheduler { progress: Progress(balanced), policy }
 }
 
+// With no limit on room, each stage runs as far ahead as it can, which usually takes fewer steps.
+pub fn Scheduler.with_any_room(take balanced: Balanced) -> Scheduler {
+  policy = Policy(balanced, List.filled(balanced.pipeline.queues.size, i128.max_value()))
+  Scheduler { progress: Progress(balanced), policy }
+}
+
 // Returns none when the schedule is complete. Fails with a Stall.
 pub fn Scheduler.next(edit self) -> Step? {
   stage = @policy.free_stage(@progress) else return none
