@@ -45,7 +45,7 @@ fn main() -> u8 {
     :too_many_runs => return complain(:too_many_runs, report.too_many_runs)
   }
 
-  io.with_stdout(add => add(report.runs(balanced))) catch e {
+  io.with_stdout(add => report.write_plan(balanced, add)) catch e {
     return complain(:output_lost, "the output is incomplete: {e}")
   }
 

@@ -18,6 +18,27 @@ test "reads a file or standard input, with or without a byte-order mark" with sc
   })
 }
 
+test "prints the runs, the schedule and the sizes" with scenarios {
+  with_tool(() => {
+    expect run_command("mapping.txt") == CommandResult {
+      stdout: """
+        Stage   Runs
+        lidar      4
+        mapper     1
+
+        Schedule
+          lidar x4
+          mapper
+
+        Queue            Line  Start  Size
+        lidar -> mapper     1      0     4
+        mapper -> lidar     2      4     4
+
+        """,
+    }
+  })
+}
+
 test "input that can't be read exits with 2" with scenarios {
   with_tool(() => {
     expect run_command("gone.txt")

@@ -2,17 +2,48 @@
 import unicode
 import ./balance { Balanced }
 import ./pipeline { Pipeline, Queue }
+import ./progress { Progress }
 import ./rates { Mismatch }
 import ./ratio { Ratio }
+import ./schedule { Scheduler }
 import ./stall { Stall }
 
 pub const too_many_runs =
   "the rates match, but a stage would run 2^63 times or more in one schedule"
 
-pub fn runs(balanced: Balanced) -> Text {
+// Writes each step as it's chosen. The sizes come last, since they're only known by then.
+pub fn write_plan<E>(take balanced: Balanced, add: fn([u8]) fails E) {
+  add("{runs(balanced)}\nSchedule\n")
+
+  var scheduler = Scheduler(balanced)
+  loop {
+    next = scheduler.next() catch Stall(_) {
+      panic("a stall wasn't found by the check of the loops")
+    }
+
+    step = next else break
+    name = scheduler.progress.balanced.pipeline.names[step.stage]
+    add(if step.times == 1 { "  {name}\n" } else { "  {name} x{step.times}\n" })
+  }
+
+  add("\n{sizes(scheduler.progress)}")
+}
+
+fn runs(balanced: Balanced) -> Text {
   var rows: List<List<Text>> = [["Stage", "Runs"]]
   for stage, name in balanced.pipeline.names { rows.push([name, "{balanced.runs[stage]}"]) }
   unicode.format_table(rows, [:left, :right])
+}
+
+fn sizes(progress: Progress) -> Text {
+  pipeline = progress.balanced.pipeline
+  var rows: List<List<Text>> = [["Queue", "Line", "Start", "Size"]]
+  for index, queue in pipeline.queues {
+    ends = "{pipeline.names[queue.producer]} -> {pipeline.names[queue.consumer]}"
+    rows.push([ends, "{queue.line}", "{queue.start}", "{progress.peaks[index]}"])
+  }
+
+  unicode.format_table(rows, [:left, :right, :right, :right])
 }
 
 pub fn mismatch(pipeline: Pipeline, found: Mismatch) -> Text {
