@@ -1,5 +1,7 @@
 // These tests run the real main on a simulated machine.
+import random
 import server/scenarios { CommandResult, run_command }
+import ./model { Edge }
 
 const mapping = "lidar 1 -> 4 mapper\nmapper 4 -> 1 lidar start 4\n"
 
@@ -108,5 +110,91 @@ test "a stalled loop exits with 4, and shows what each stage is waiting for" wit
 
           """,
       }
+  })
+}
+
+// Compares the command with the model. No stage may need more than `most` runs.
+fn check_with_model(edges: [Edge], stages: Int, most: Int) -> CommandResult {
+  outcome = run_command("", input: model.input_for(edges))
+  runs = model.fewest_runs(edges, stages, most) else {
+    expect outcome.exit_code == 3 and outcome.stdout == ""
+    expect model.fewest_runs(blamed(edges, outcome.stderr), stages, most) is none
+    return outcome
+  }
+
+  if model.can_finish(edges, runs) {
+    expect outcome.exit_code == 0 and outcome.stderr == ""
+    printed = model.read_output(outcome.stdout, stages)
+    expect printed.runs == runs
+    model.expect_sound(edges, printed)
+  } else {
+    expect outcome.exit_code == 4 and outcome.stdout == ""
+    expect not model.can_finish(blamed(edges, outcome.stderr), runs)
+  }
+
+  outcome
+}
+
+// The queues that a report names have to show its fault by themselves.
+fn blamed(edges: [Edge], report: Str) -> List<Edge> {
+  var named = List<Edge>()
+  for index, edge in edges {
+    if report.contains("line {index + 1}:") { named.push(edge) }
+  }
+
+  named
+}
+
+// Returns a queue that's balanced when the stages run as often as `runs` says.
+fn matching_edge(edit rng: random.Rng, runs: [Int], from: Int, to: Int) -> Edge {
+  items = runs[from] / runs[from].gcd(runs[to]) * runs[to] * (1 + rng.below(2))
+  makes = items / runs[from]
+  takes = items / runs[to]
+  Edge { from, makes, to, takes, start: rng.below(3) * rng.below(makes + takes + 1) }
+}
+
+test "matches the model on any rates" (seed: u64) with scenarios {
+  var rng = random.new(seed)
+  edges = List.filled_by(1 + rng.below(4), _ => Edge {
+    from: rng.below(3),
+    makes: 1 + rng.below(3),
+    to: rng.below(3),
+    takes: 1 + rng.below(3),
+    start: rng.below(6),
+  })
+
+  with_tool(() => { _ = check_with_model(edges, 3, 9) })
+}
+
+test "matches the model on rates that match" (seed: u64) with scenarios {
+  var rng = random.new(seed)
+  runs = List.filled_by(5, _ => 1 + rng.below(6))
+  var edges = List<Edge>()
+  for _ in 0..=rng.below(9) {
+    from = rng.below(5)
+    to = rng.below(5)
+    edges.push(matching_edge(edit rng, runs, from, to))
+  }
+
+  with_tool(() => { _ = check_with_model(edges, 5, 6) })
+}
+
+test "with one route between any two stages, no queue could be smaller" (seed: u64) with scenarios {
+  var rng = random.new(seed)
+  runs = List.filled_by(6, _ => 1 + rng.below(7))
+  var edges = List<Edge>()
+  for stage in 1..6 {
+    other = rng.below(stage)
+    (from, to) = if rng.below(2) == 0 { (stage, other) } else { (other, stage) }
+    edges.push(matching_edge(edit rng, runs, from, to))
+  }
+
+  with_tool(() => {
+    printed = model.read_output(check_with_model(edges, 6, 7).stdout, 6)
+    for index, size in printed.sizes {
+      var sizes = List.filled(edges.size, Int.max_value())
+      sizes[index] = size - 1
+      expect not model.can_finish(edges, printed.runs, sizes)
+    }
   })
 }
