@@ -1,0 +1,61 @@
+#!/bin/sh
+# Runs the built program, $PROGRAM, on pipelines that are too large for the simulated machine.
+set -eu
+
+# Runs the program on the file `in`, and saves what it prints in `out` and `err`.
+expect_exit() {
+  code=0
+  "$PROGRAM" in > out 2> err || code=$?
+  [ "$code" = "$1" ] || { echo "expected exit code $1, but got $code: $(head -c 300 err)"; exit 1; }
+}
+
+expect_same() {
+  [ "$1" = "$2" ] || { echo "expected '$2', but got '$1'"; exit 1; }
+}
+
+# Prints a chain of $1 queues, each with the rates $2.
+chain() {
+  awk -v n="$1" -v rates="$2" 'BEGIN { for (i = 0; i < n; i++) print "s" i, rates, "s" (i + 1) }'
+}
+
+# One loop through 200,001 stages runs, stalls or is mismatched, as its last queue decides.
+{ chain 200000 '1 -> 1'; echo 's200000 1 -> 1 s0 start 1'; } > in
+expect_exit 0
+expect_same "$(grep -c '^  s' out)" 200001
+
+{ chain 200000 '1 -> 1'; echo 's200000 1 -> 1 s0'; } > in
+expect_exit 4
+expect_same "$(grep -c '^  line' err)" 200001
+
+{ chain 200000 '1 -> 1'; echo 's200000 1 -> 2 s0'; } > in
+expect_exit 3
+expect_same "$(grep -c '^  line' err)" 200001
+
+# One stage has 200,000 inputs.
+awk 'BEGIN { for (i = 0; i < 200000; i++) print "s" i, "1 -> 2 hub" }' > in
+expect_exit 0
+expect_same "$(grep -c ' x2$' out)" 200000
+
+# The runs double 20,000 times, and a mismatch is still told from runs that are too many.
+chain 20000 '2 -> 1' > in
+expect_exit 5
+echo 's20000 1 -> 1 s0' >> in
+expect_exit 3
+
+# A schedule of two million steps never starves, reaches its printed size and ends empty.
+echo 'a 1000003 -> 1000033 b' > in
+expect_exit 0
+expect_same "$(awk '
+  /^  / {
+    times = NF == 2 ? substr($2, 2) : 1
+    held += times * ($1 == "a" ? 1000003 : -1000033)
+    if (held < 0) starved++
+    if (held > peak) peak = held
+  }
+  /->/ { size = $NF }
+  END { print starved + 0, held, peak, size }
+' out)" '0 0 2000035 2000035'
+
+# A schedule that could never be held in memory starts to print at once.
+echo 'a 1000000000000000003 -> 1000000000000000009 b' > in
+expect_same "$("$PROGRAM" in | head -n 7 | tail -n 2 | tr -d '\n')" '  a x2  b'
