@@ -1,5 +1,6 @@
 // The smallest whole number of runs for each stage that leaves every queue as it was.
 import ./forest { Forest }
+import ./meaning { balances }
 import ./pipeline { Pipeline, Queue }
 import ./rates
 
@@ -9,9 +10,13 @@ pub type Runs = Int where it >= 1
 pub type TooManyRuns {}
 
 pub type Balanced { pub readonly pipeline: Pipeline, pub readonly runs: List<Runs> }
+  claim @runs.size == @pipeline.names.size
+  claim every queue in @pipeline.queues { balances(queue, @runs) }
 
 // Fails with a rates.Mismatch or TooManyRuns. Parts that no queue connects are solved separately.
 pub fn solve(pipeline: Pipeline) -> Balanced {
+  claim if succeeds { result.pipeline == pipeline }
+
   forest = Forest.of(pipeline)
   var fractions = List<(Int, Int)>()
   for ratio in rates.relative_runs(pipeline, forest) {
@@ -19,7 +24,15 @@ pub fn solve(pipeline: Pipeline) -> Balanced {
     fractions.push(ratio.to_ints() else fail TooManyRuns {})
   }
 
-  Balanced { pipeline, runs: clear_denominators(fractions, forest) }
+  runs = clear_denominators(fractions, forest)
+  if not is_solution(pipeline, runs) { panic("the runs don't solve the balance equations") }
+  Balanced { pipeline, runs }
+}
+
+fn is_solution(pipeline: Pipeline, runs: [Runs]) -> Bool {
+  runs.size == pipeline.names.size and pipeline.queues.all(queue => {
+    i128(queue.produces) * runs[queue.producer] == i128(queue.consumes) * runs[queue.consumer]
+  })
 }
 
 // Each root runs as often as the least common multiple of the denominators in its part.

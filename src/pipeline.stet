@@ -37,12 +37,24 @@ pub type Pipeline {
   claim every queue in @queues {
     queue.producer < @names.size and queue.consumer < @names.size
   }
+  claim @queues_at.size == @names.size
+  claim every index, queue in @queues {
+    @queues_at[queue.producer].has(index) and @queues_at[queue.consumer].has(index)
+  }
 
 pub fn Pipeline.new(take names: List<Text>, take queues: List<Queue>) -> Pipeline {
   require queues.all(queue => queue.producer < names.size and queue.consumer < names.size)
 
+  claim result.names == names and result.queues == queues
+
   var queues_at = List.filled(names.size, List<Size>())
   for index, queue in queues {
+    invariant queues_at.size == names.size
+    invariant every earlier in 0..index {
+      queues_at[queues[earlier].producer].has(earlier)
+        and queues_at[queues[earlier].consumer].has(earlier)
+    }
+
     queues_at[queue.producer].push(index)
     if queue.consumer != queue.producer { queues_at[queue.consumer].push(index) }
   }

@@ -1,47 +1,117 @@
 // The state of a pipeline partway through a schedule. Every run goes through here, so whatever
 // order a scheduler picks, it can't starve a stage, run one too often or miss a queue's peak.
+part proofs/progress
+
 import ./balance { Balanced }
-import ./pipeline { Count, Queue, Stage }
+import ./meaning { level, never_overfills, never_starves, then_run }
+import ./pipeline { Count, Pipeline, Queue, Stage }
 
 pub type Progress {
   pub readonly balanced: Balanced,
-  pub readonly done: List<Count>,  // how often each stage has run
-  pub readonly peaks: List<i128>,  // the most that each queue has held
+  pub readonly done: List<Count>,              // how often each stage has run
+  pub readonly peaks: List<i128>,              // the most that each queue has held
+  pub readonly order: ProofOnly<List<Stage>>,  // every run so far
 }
+  claim @done.size == @balanced.runs.size and @peaks.size == @balanced.pipeline.queues.size
+  claim every stage, runs in @done {
+    runs == @order.count_of(stage) and runs <= @balanced.runs[stage]
+  }
+  claim every queue in @balanced.pipeline.queues { never_starves(queue, @order) }
+  claim every index, queue in @balanced.pipeline.queues {
+    never_overfills(queue, @order, @peaks[index])
+  }
 
 pub fn Progress.new(take balanced: Balanced) -> Progress {
+  claim result.balanced == balanced and result.order.size == 0
+
   done = List.filled(balanced.runs.size, Count(0))
   peaks = balanced.pipeline.queues.map(queue => i128(queue.start))
-  Progress { balanced, done, peaks }
+  Progress { balanced, done, peaks, order: proof_only([]) }
 }
 
 pub fn Progress.held(self, queue: Queue) -> i128 { queue.held_after(@done) }
 
 pub fn Progress.runs_left(self, stage: Stage) -> Int { @balanced.runs[stage] - @done[stage] }
 
-pub fn Progress.is_finished(self) -> Bool { @done == @balanced.runs }
+pub fn Progress.is_finished(self) -> Bool {
+  claim result == every stage, runs in @balanced.runs { @order.count_of(stage) == runs }
+  claim if result {
+    every queue in @balanced.pipeline.queues { level(queue, @order) == queue.start }
+  }
+
+  @done == @balanced.runs
+}
 
 // Runs the stage `wanted` times, or fewer if its input or its share of the schedule runs out.
 // Returns how many times it ran.
 pub fn Progress.run(edit self, stage: Stage, wanted: Int) -> Int {
   require wanted >= 0
+  claim 0 <= result <= wanted and @order == then_run(old @order, stage, result)
+  claim @balanced == old @balanced
 
   times = @runs_with_input(stage, min(wanted, @runs_left(stage)))
   @done[stage] += times
-  for index in @balanced.pipeline.queues_at[stage] {
-    @peaks[index] = max(@peaks[index], @held(@balanced.pipeline.queues[index]))
+  @order = proof_only(then_run(@order, stage, times))
+  raise_peaks(edit @peaks, @balanced.pipeline, @done, stage)
+
+  prove every other, runs in @done { runs == @order.count_of(other) } by {
+    counts_after(old @order, stage, times, other)
+  }
+
+  prove every queue in @balanced.pipeline.queues { never_starves(queue, @order) } by {
+    runs_are_fed(queue, old @order, stage, times)
+  }
+
+  prove every index, queue in @balanced.pipeline.queues {
+    never_overfills(queue, @order, @peaks[index])
+  } by {
+    prove (old @order)[..(old @order).size] == old @order
+    prove level(queue, @order) <= @peaks[index]
+    runs_fit(queue, old @order, stage, times, @peaks[index])
   }
 
   times
 }
 
+// Brings the peaks of the stage's queues up to date.
+fn raise_peaks(edit peaks: List<i128>, pipeline: Pipeline, done: [Count], stage: Stage) {
+  claim peaks.size == (old peaks).size
+  claim every index, peak in old peaks { peaks[index] >= peak }
+  claim every index in pipeline.queues_at[stage] {
+    peaks[index] >= pipeline.queues[index].held_after(done)
+  }
+
+  for index in pipeline.queues_at[stage] {
+    peaks[index] = max(peaks[index], pipeline.queues[index].held_after(done))
+  }
+}
+
+// A queue that holds `held` lets the stage run `times` times in a row.
+spec fn has_input(queue: Queue, held: Int, stage: Stage, times: Int) -> Bool {
+  if stage != queue.consumer or times == 0 { return true }
+  held >= if stage == queue.producer { Int(queue.consumes) } else { times * queue.consumes }
+}
+
 // Returns how many runs in a row the stage has input for, up to `most`.
 fn Progress.runs_with_input(self, stage: Stage, most: Int) -> Int {
+  require most >= 0
+  claim 0 <= result <= most
+  claim every queue in @balanced.pipeline.queues {
+    has_input(queue, level(queue, @order), stage, result)
+  }
+
+  pipeline = @balanced.pipeline
   var times = most
-  for index in @balanced.pipeline.queues_at[stage] {
-    queue = @balanced.pipeline.queues[index]
+  for at, index in pipeline.queues_at[stage] {
+    invariant 0 <= times <= most
+    invariant every earlier in pipeline.queues_at[stage][..at] {
+      has_input(pipeline.queues[earlier], level(pipeline.queues[earlier], @order), stage, times)
+    }
+
+    queue = pipeline.queues[index]
     if queue.consumer != stage { continue }
 
+    proof never_negative(queue, @order)
     available = @held(queue) / queue.consumes
 
     // A stage puts back what it takes from its own queue, so one run's worth lasts forever.

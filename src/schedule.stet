@@ -5,6 +5,7 @@
 // waits come round in a circle and one of them is for room, that queue is given more. If they're
 // all for input, the loop has stalled. This is Parks's method for process networks.
 import ./balance { Balanced }
+import ./meaning { level, then_run }
 import ./pipeline { Queue, Stage }
 import ./progress { Progress }
 import ./stall { Stall }
@@ -20,6 +21,8 @@ pub type Scheduler { pub readonly progress: Progress, policy: Policy }
 
 // Starts each queue with the least room that any schedule could need.
 pub fn Scheduler.new(take balanced: Balanced) -> Scheduler {
+  claim result.progress.balanced == balanced and result.progress.order.size == 0
+
   policy = Policy(balanced, balanced.pipeline.queues.map(least_room))
   Scheduler { progress: Progress(balanced), policy }
 }
@@ -32,17 +35,48 @@ pub fn Scheduler.with_any_room(take balanced: Balanced) -> Scheduler {
 
 // Returns none when the schedule is complete. Fails with a Stall.
 pub fn Scheduler.next(edit self) -> Step? {
-  stage = @policy.free_stage(@progress) else return none
+  claim @progress.balanced == old @progress.balanced
+
+  // The steps that are given out are exactly the runs that Progress's claims are about.
+  claim if succeeds and result is some(step) {
+    step.times >= 1 and @progress.order == then_run(old @progress.order, step.stage, step.times)
+  }
+
+  // At the end, each stage has had its runs, and each queue holds what it started with.
+  claim if succeeds and result is none {
+    @progress.order == old @progress.order
+      and every stage, runs in @progress.balanced.runs { @progress.order.count_of(stage) == runs }
+      and every queue in @progress.balanced.pipeline.queues {
+        level(queue, @progress.order) == queue.start
+      }
+  }
+
+  stage = @policy.free_stage(@progress) else {
+    if not @progress.is_finished() { panic("the schedule ended early") }
+    return none
+  }
+
   var times = 0
   loop {
+    invariant @progress.balanced == old @progress.balanced
+    invariant times >= 0 and @progress.order == then_run(old @progress.order, stage, times)
+
     ran = @progress.run(stage, @policy.runs_with_room(@progress, stage))
     if ran == 0 { panic("a stage was chosen that couldn't run") }
+    proof runs_add_up(old @progress.order, stage, times, ran)
     times += ran
     @policy.cleared[stage] = 0
 
     // It's chosen again if one of its queues has just been given more room.
     if @policy.free_stage(@progress) != stage { return Step { stage, times } }
   }
+}
+
+proof fn runs_add_up(order: [Stage], stage: Stage, first: Int, more: Int) {
+  require first >= 0, more >= 0
+  claim then_run(then_run(order, stage, first), stage, more) == then_run(order, stage, first + more)
+
+  if more > 0 { runs_add_up(order, stage, first, more - 1) }
 }
 
 // A queue's level only moves by multiples of the gcd of its rates. Every schedule takes it to the

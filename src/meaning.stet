@@ -1,0 +1,33 @@
+// The terms that the claims use. An order lists stages, with one entry for each run.
+import ./pipeline { Queue, Stage }
+
+// With this many runs of each stage, as many items enter the queue as leave it.
+pub spec fn balances(queue: Queue, runs: [Int]) -> Bool {
+  queue.producer < runs.size
+    and queue.consumer < runs.size
+    and queue.produces * runs[queue.producer] == queue.consumes * runs[queue.consumer]
+}
+
+// What the queue holds after these runs.
+pub spec fn level(queue: Queue, order: [Stage]) -> Int {
+  added = queue.produces * order.count_of(queue.producer)
+  taken = queue.consumes * order.count_of(queue.consumer)
+  queue.start + added - taken
+}
+
+// Before each run of its consumer, the queue holds enough for that run.
+pub spec fn never_starves(queue: Queue, order: [Stage]) -> Bool {
+  every at in 0..order.size {
+    if order[at] == queue.consumer { level(queue, order[..at]) >= queue.consumes }
+  }
+}
+
+// At the start and after each run, the queue holds at most `size`.
+pub spec fn never_overfills(queue: Queue, order: [Stage], size: Int) -> Bool {
+  every at in 0..=order.size { level(queue, order[..at]) <= size }
+}
+
+// The order, followed by `times` runs of the stage.
+pub spec fn then_run(order: [Stage], stage: Stage, times: Int) -> [Stage] {
+  if times <= 0 { order } else { then_run(order, stage, times - 1) + [stage] }
+}
