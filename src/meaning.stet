@@ -1,6 +1,10 @@
 // The terms that the claims use. An order lists stages, with one entry for each run.
 import ./pipeline { Queue, Stage }
 
+// These let a claim range over every order, or every count of runs, with no limit on their size.
+pub spec data Order { stages: List<Stage> }
+pub spec data RunCounts { runs: List<Int> }
+
 // With this many runs of each stage, as many items enter the queue as leave it.
 pub spec fn balances(queue: Queue, runs: [Int]) -> Bool {
   queue.producer < runs.size

@@ -71,6 +71,8 @@ pub fn Pipeline.loop_groups(self) -> graph.Components {
 
 // Returns the same stages, with only the queues that are part of a loop.
 pub fn Pipeline.only_loops(self) -> Pipeline {
+  claim every queue in result.queues { @queues.has(queue) }
+
   groups = @loop_groups().labels
   Pipeline(@names, @queues.filter(queue => groups[queue.producer] == groups[queue.consumer]))
 }

@@ -29,6 +29,8 @@ pub fn Scheduler.new(take balanced: Balanced) -> Scheduler {
 
 // With no limit on room, each stage runs as far ahead as it can, which usually takes fewer steps.
 pub fn Scheduler.with_any_room(take balanced: Balanced) -> Scheduler {
+  claim result.progress.balanced == balanced
+
   policy = Policy(balanced, List.filled(balanced.pipeline.queues.size, i128.max_value()))
   Scheduler { progress: Progress(balanced), policy }
 }
@@ -36,6 +38,10 @@ pub fn Scheduler.with_any_room(take balanced: Balanced) -> Scheduler {
 // Returns none when the schedule is complete. Fails with a Stall.
 pub fn Scheduler.next(edit self) -> Step? {
   claim @progress.balanced == old @progress.balanced
+
+  claim if fails Stall { queues, .. } {
+    every queue in queues { @progress.balanced.pipeline.queues.has(queue) }
+  }
 
   // The steps that are given out are exactly the runs that Progress's claims are about.
   claim if succeeds and result is some(step) {
@@ -177,10 +183,8 @@ fn Policy.break_circle(edit self, progress: Progress, first: Size) {
     @growth(progress, circle[at], circle[(at + circle.size - 1) % circle.size])
   })
 
-  cheapest = growths.filter_map(growth => growth).min() else fail Stall {
-    queues: circle.reversed().map(wait => queue_of(progress, wait)),
-    done: progress.done,
-  }
+  cheapest = growths.filter_map(growth => growth).min()
+    else fail Stall(circle.reversed().map(wait => queue_of(progress, wait)), progress.done)
 
   at = growths.find(cheapest) else panic("the least growth is one of them")
   @room[circle[at].queue] += cheapest

@@ -1,13 +1,58 @@
 // A loop of stages, each of which is waiting for items from the one before it.
-import ./pipeline { Count, Queue }
+import ./meaning { Order, level, never_starves }
+import ./pipeline { Count, Queue, Stage }
 
-pub data Stall {
-  queues: List<Queue>,  // in the order that items flow
-  done: List<Count>,    // how often each stage of the pipeline had run
+pub type Stall {
+  pub readonly queues: List<Queue>,  // in the order that items flow
+  pub readonly done: List<Count>,    // how often each stage of the pipeline had run
+}
+  claim @queues.size > 0 and is_stuck(@queues, @done)
+
+// The loop is turned to start from the queue that the input declares first.
+pub fn Stall.new(circle: [Queue], done: [Count]) -> Stall {
+  claim every queue in result.queues { circle.has(queue) }
+
+  first = circle.find_min_by(queue => queue.line) else panic("a stalled loop has a queue")
+  queues = circle[first..] + circle[..first]
+  if not is_stuck_loop(queues, done) { panic("a loop was called stalled, but it could go on") }
+  Stall { queues, done }
 }
 
-// Returns the same loop, starting from the queue that the input declares first.
-pub fn Stall.from_first_line(self) -> Stall {
-  first = @queues.find_min_by(queue => queue.line) else panic("a stalled loop has a queue")
-  Stall { queues: @queues[first..] + @queues[..first], done: @done }
+fn is_stuck_loop(queues: [Queue], done: [Count]) -> Bool {
+  claim if result { is_stuck(queues, done) }
+
+  every at, queue in queues {
+    queue.held_after(done) < queue.consumes
+      and queue.producer == queues[if at == 0 { queues.size - 1 } else { at - 1 }].consumer
+  }
+}
+
+// Each queue holds too little for its consumer, and its producer is waiting on one of them too.
+pub spec fn is_stuck(queues: [Queue], done: [Count]) -> Bool {
+  every queue in queues {
+    queue.producer < done.size
+      and queue.consumer < done.size
+      and queue.start + queue.produces * done[queue.producer]
+        < queue.consumes * (done[queue.consumer] + 1)
+      and any other in queues { other.consumer == queue.producer }
+  }
+}
+
+// Whatever the order, a stage of the loop can't run more often than it had without starving.
+pub proof fn no_order_gets_further(stall: Stall, order: [Stage]) {
+  require every queue in stall.queues { never_starves(queue, order) }
+  claim every queue in stall.queues { order.count_of(queue.consumer) <= stall.done[queue.consumer] }
+
+  if order.size > 0 {
+    before = order[..order.size - 1]
+    prove every at in 0..before.size { before[..at] == order[..at] }
+    no_order_gets_further(stall, before)
+    prove before + [order[order.size - 1]] == order
+    prove every queue in stall.queues {
+      order.count_of(queue.consumer) <= stall.done[queue.consumer]
+    } by {
+      prove before.count_of(queue.producer) <= stall.done[queue.producer]
+      prove if order[order.size - 1] == queue.consumer { level(queue, before) >= queue.consumes }
+    }
+  }
 }

@@ -1,5 +1,6 @@
 // Decides whether a pipeline has a schedule, before any of one is printed.
-import ./balance { Balanced }
+import ./balance { Balanced, Runs }
+import ./meaning { Order, balances, never_starves }
 import ./pipeline { Pipeline }
 import ./rates { Mismatch }
 import ./schedule { Scheduler }
@@ -8,6 +9,25 @@ import ./stall { Stall }
 pub type Verdict = runnable(Balanced) | mismatched(Mismatch) | stalled(Stall) | too_many_runs
 
 pub fn judge(pipeline: Pipeline) -> Verdict {
+  claim if result is :runnable(solution) { solution.pipeline == pipeline }
+
+  // A stall is only reported if the rates balance, and no order could keep its stages running.
+  claim if result is :stalled(_) {
+    any runs: List<Runs> {
+      every queue in pipeline.queues { balances(queue, runs) }
+    }
+  }
+
+  claim if result is :stalled(found) {
+    every order: Order {
+      if every queue in pipeline.queues { never_starves(queue, order.stages) } {
+        every queue in found.queues {
+          order.stages.count_of(queue.consumer) <= found.done[queue.consumer]
+        }
+      }
+    }
+  }
+
   balanced = balance.solve(pipeline) catch fault {
     return match fault {
       Mismatch(found) => :mismatched(found)
@@ -15,19 +35,34 @@ pub fn judge(pipeline: Pipeline) -> Verdict {
     }
   }
 
-  if find_stall(pipeline) is some(found) { :stalled(found) } else { :runnable(balanced) }
+  found = find_stall(pipeline) else return :runnable(balanced)
+  prove every order: Order {
+    if every queue in pipeline.queues { never_starves(queue, order.stages) } {
+      every queue in found.queues {
+        order.stages.count_of(queue.consumer) <= found.done[queue.consumer]
+      }
+    }
+  } by {
+    stall.no_order_gets_further(found, order.stages)
+  }
+
+  :stalled(found)
 }
 
 // Only a loop can stall, and one that gets through its own shortest schedule can repeat it forever.
 // That can be far shorter than the whole pipeline's.
 fn find_stall(pipeline: Pipeline) -> Stall? {
+  claim if result is some(found) {
+    every queue in found.queues { pipeline.queues.has(queue) }
+  }
+
   loops = balance.solve(pipeline.only_loops()) catch _ {
     panic("a part of a balanced pipeline couldn't be balanced")
   }
 
   var scheduler = Scheduler.with_any_room(loops)
   loop {
-    step = scheduler.next() catch found { return found.from_first_line() }
+    step = scheduler.next() catch found { return found }
     if step is none { return none }
   }
 }
