@@ -1,6 +1,6 @@
 // The smallest whole number of runs for each stage that leaves every queue as it was.
 import ./forest { Forest }
-import ./meaning { balances }
+import ./meaning { RunCounts, balances, solves }
 import ./pipeline { Pipeline, Queue }
 import ./rates
 
@@ -16,6 +16,9 @@ pub type Balanced { pub readonly pipeline: Pipeline, pub readonly runs: List<Run
 // Fails with a rates.Mismatch or TooManyRuns. Parts that no queue connects are solved separately.
 pub fn solve(pipeline: Pipeline) -> Balanced {
   claim if succeeds { result.pipeline == pipeline }
+  claim if fails rates.Mismatch { .. } {
+    every counts: RunCounts { not solves(pipeline.queues, counts.runs) }
+  }
 
   forest = Forest.of(pipeline)
   var fractions = List<(Int, Int)>()

@@ -13,8 +13,16 @@ pub data Forest {
   order: List<Stage>,   // every stage, after the one that it's linked to
 }
 
+pub spec fn Forest.links_within(self, queues: [Queue]) -> Bool {
+  every place in @places {
+    if place.link is some(link) { queues.has(link) }
+  }
+}
+
 // The search is breadth-first, which keeps the paths in a report short.
 pub fn Forest.of(pipeline: Pipeline) -> Forest {
+  claim result.links_within(pipeline.queues)
+
   count = pipeline.names.size
   var places = List.filled_by(count, stage => Place { root: stage, depth: 0, link: none })
   var order = List<Stage>(), is_placed = List.filled(count, false), visited = 0
@@ -46,6 +54,10 @@ pub fn Forest.of(pipeline: Pipeline) -> Forest {
 
 // Returns the tree's queues that lead from one stage to another in the same part.
 pub fn Forest.path(self, from: Stage, to: Stage) -> List<Queue> {
+  claim every queue in result {
+    any place in @places { place.link == queue }
+  }
+
   var near = from, far = to, outward = List<Queue>(), inward = List<Queue>()
   while near != far {
     if @places[near].depth >= @places[far].depth {

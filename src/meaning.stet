@@ -12,6 +12,11 @@ pub spec fn balances(queue: Queue, runs: [Int]) -> Bool {
     and queue.produces * runs[queue.producer] == queue.consumes * runs[queue.consumer]
 }
 
+// Every stage runs at least once, and every queue balances.
+pub spec fn solves(queues: [Queue], runs: [Int]) -> Bool {
+  (every count in runs { count >= 1 }) and every queue in queues { balances(queue, runs) }
+}
+
 // What the queue holds after these runs.
 pub spec fn level(queue: Queue, order: [Stage]) -> Int {
   added = queue.produces * order.count_of(queue.producer)

@@ -1,6 +1,6 @@
 // Decides whether a pipeline has a schedule, before any of one is printed.
 import ./balance { Balanced, Runs }
-import ./meaning { Order, balances, never_starves }
+import ./meaning { Order, RunCounts, never_starves, solves }
 import ./pipeline { Pipeline }
 import ./rates { Mismatch }
 import ./schedule { Scheduler }
@@ -11,11 +11,14 @@ pub type Verdict = runnable(Balanced) | mismatched(Mismatch) | stalled(Stall) | 
 pub fn judge(pipeline: Pipeline) -> Verdict {
   claim if result is :runnable(solution) { solution.pipeline == pipeline }
 
+  // A mismatch is only reported if no numbers of runs, however large, balance the queues.
+  claim if result is :mismatched(_) {
+    every counts: RunCounts { not solves(pipeline.queues, counts.runs) }
+  }
+
   // A stall is only reported if the rates balance, and no order could keep its stages running.
   claim if result is :stalled(_) {
-    any runs: List<Runs> {
-      every queue in pipeline.queues { balances(queue, runs) }
-    }
+    any runs: List<Runs> { solves(pipeline.queues, runs) }
   }
 
   claim if result is :stalled(found) {
