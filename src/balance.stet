@@ -1,7 +1,9 @@
 // The smallest whole number of runs for each stage that leaves every queue as it was.
-import ./forest { Forest }
-import ./meaning { RunCounts, balances, solves }
-import ./pipeline { Pipeline, Queue }
+part proofs/balance
+
+import ./forest { Forest, Place }
+import ./meaning { RunCounts, balances, is_smallest, solves }
+import ./pipeline { Count, Pipeline, Queue, Stage }
 import ./rates
 
 pub type Runs = Int where it >= 1
@@ -12,6 +14,7 @@ pub type TooManyRuns {}
 pub type Balanced { pub readonly pipeline: Pipeline, pub readonly runs: List<Runs> }
   claim @runs.size == @pipeline.names.size
   claim every queue in @pipeline.queues { balances(queue, @runs) }
+  claim is_smallest(@pipeline.queues, @runs)
 
 // Fails with a rates.Mismatch or TooManyRuns. Parts that no queue connects are solved separately.
 pub fn solve(pipeline: Pipeline) -> Balanced {
@@ -29,13 +32,8 @@ pub fn solve(pipeline: Pipeline) -> Balanced {
 
   runs = clear_denominators(fractions, forest)
   if not is_solution(pipeline, runs) { panic("the runs don't solve the balance equations") }
+  if not is_in_lowest_terms(pipeline, forest, runs) { panic("the runs aren't the smallest") }
   Balanced { pipeline, runs }
-}
-
-fn is_solution(pipeline: Pipeline, runs: [Runs]) -> Bool {
-  runs.size == pipeline.names.size and pipeline.queues.all(queue => {
-    i128(queue.produces) * runs[queue.producer] == i128(queue.consumes) * runs[queue.consumer]
-  })
 }
 
 // Each root runs as often as the least common multiple of the denominators in its part.
@@ -55,3 +53,49 @@ fn clear_denominators(fractions: [(Int, Int)], forest: Forest) -> List<Runs> {
 }
 
 fn product(a: Int, b: Int) -> Int { a.checked_mul(b) else fail TooManyRuns {} }
+
+fn is_solution(pipeline: Pipeline, runs: [Runs]) -> Bool {
+  runs.size == pipeline.names.size and pipeline.queues.all(queue => {
+    i128(queue.produces) * runs[queue.producer] == i128(queue.consumes) * runs[queue.consumer]
+  })
+}
+
+// Checks that the runs have no common factor in any connected part.
+fn is_in_lowest_terms(pipeline: Pipeline, forest: Forest, runs: [Runs]) -> Bool {
+  proved require forest.links_within(pipeline.queues) and solves(pipeline.queues, runs)
+  claim if result { is_smallest(pipeline.queues, runs) }
+
+  places = forest.places
+  if places.size != runs.size { return false }
+
+  var factors = List.filled(runs.size, Count(0))
+  for stage, place in places {
+    invariant every earlier in 0..stage { hangs_from_root(pipeline.queues, places, earlier) }
+    invariant factors.size == runs.size
+    invariant every root, factor in factors { factor == part_gcd(places, runs, root, stage) }
+
+    if not forest.leads_to_root(stage) { return false }
+    factors[place.root] = common_factor(factors[place.root], runs[stage])
+  }
+
+  if places.any(place => factors[place.root] != 1) { return false }
+
+  prove every other: RunCounts {
+    if other.runs.size == runs.size and solves(pipeline.queues, other.runs) {
+      every stage in 0..runs.size { runs[stage] <= other.runs[stage] }
+    }
+  } by {
+    prove every stage in 0..runs.size { runs[stage] <= other.runs[stage] } by {
+      coprime_is_smallest(pipeline.queues, places, runs, other.runs, stage)
+    }
+  }
+
+  true
+}
+
+// This is Int.gcd, in a form that the proof can follow step by step.
+fn common_factor(a: Count, b: Count) -> Count {
+  claim result == euclid(a, b)
+
+  if b == 0 { a } else { common_factor(b, a % b) }
+}

@@ -70,6 +70,16 @@ pub fn Forest.path(self, from: Stage, to: Stage) -> List<Queue> {
   outward + inward.reversed()
 }
 
+// Checks that the stage is a root, or is linked to a stage that's nearer to the same root.
+pub fn Forest.leads_to_root(self, stage: Stage) -> Bool {
+  place = @places[stage]
+  link = place.link else return place.root == stage
+  parent = @places[link.across_from(stage)]
+  (stage == link.producer or stage == link.consumer)
+    and parent.depth < place.depth
+    and parent.root == place.root
+}
+
 fn Forest.climb(self, stage: Stage, edit trail: List<Queue>) -> Stage {
   link = @places[stage].link else panic("a path was asked for between separate parts")
   trail.push(link)

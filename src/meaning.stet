@@ -17,6 +17,15 @@ pub spec fn solves(queues: [Queue], runs: [Int]) -> Bool {
   (every count in runs { count >= 1 }) and every queue in queues { balances(queue, runs) }
 }
 
+// No solution runs any stage less often than this one does.
+pub spec fn is_smallest(queues: [Queue], runs: [Int]) -> Bool {
+  every other: RunCounts {
+    if other.runs.size == runs.size and solves(queues, other.runs) {
+      every stage in 0..runs.size { runs[stage] <= other.runs[stage] }
+    }
+  }
+}
+
 // What the queue holds after these runs.
 pub spec fn level(queue: Queue, order: [Stage]) -> Int {
   added = queue.produces * order.count_of(queue.producer)

@@ -1,0 +1,116 @@
+part of balance
+
+// The stage is a root, or one of the queues joins it to a stage that's nearer to the same root.
+spec fn hangs_from_root(queues: [Queue], places: [Place], stage: Stage) -> Bool {
+  if stage >= places.size { return false }
+  place = places[stage]
+  link = place.link else return place.root == stage
+  parent = link.across_from(stage)
+  queues.has(link)
+    and (stage == link.producer or stage == link.consumer)
+    and parent < places.size
+    and places[parent].depth < place.depth
+    and places[parent].root == place.root
+}
+
+spec fn euclid(a: Int, b: Int) -> Int {
+  decreases max(b, 0)
+
+  if a < 0 or b <= 0 { a } else { euclid(b, a % b) }
+}
+
+// The gcd of the runs of those stages, among the first `count`, that have this root.
+spec fn part_gcd(places: [Place], runs: [Int], root: Int, count: Int) -> Int {
+  if count <= 0 or count > places.size or count > runs.size { return 0 }
+  before = part_gcd(places, runs, root, count - 1)
+  if places[count - 1].root == root { euclid(before, runs[count - 1]) } else { before }
+}
+
+// Any two solutions are in proportion throughout a connected part.
+proof fn in_proportion(queues: [Queue], places: [Place], ours: [Int], theirs: [Int], stage: Stage) {
+  require ours.size == places.size, theirs.size == places.size, stage < places.size
+  require solves(queues, ours), solves(queues, theirs)
+  require every each_stage in 0..places.size { hangs_from_root(queues, places, each_stage) }
+  claim places[stage].root < places.size
+  claim ours[stage] * theirs[places[stage].root] == theirs[stage] * ours[places[stage].root]
+  decreases places[stage].depth
+
+  prove hangs_from_root(queues, places, stage)
+
+  if places[stage].link is some(link) {
+    parent = link.across_from(stage)
+    root = places[stage].root
+    in_proportion(queues, places, ours, theirs, parent)
+    prove balances(link, ours) and balances(link, theirs)
+    rate = if stage == link.producer { link.produces } else { link.consumes }
+    prove rate * (ours[stage] * theirs[root]) == rate * (theirs[stage] * ours[root])
+  }
+}
+
+proof fn euclid_keeps_multiples(a: Int, b: Int, scale: Int, unit: Int) {
+  require a >= 0, b >= 0, scale >= 1, unit >= 1, a * scale % unit == 0, b * scale % unit == 0
+  claim euclid(a, b) >= 0 and euclid(a, b) * scale % unit == 0
+  decreases b
+
+  if b > 0 {
+    quotient = a * scale / unit - a / b * (b * scale / unit)
+    prove a % b * scale == quotient * unit
+    division_is_unique(a % b * scale, unit, quotient, 0)
+    euclid_keeps_multiples(b, a % b, scale, unit)
+  }
+}
+
+// Our runs at the root divide `theirs[root]` times each of our runs in its part, and so times their
+// gcd.
+proof fn gcd_is_in_proportion(
+  queues: [Queue],
+  places: [Place],
+  ours: [Int],
+  theirs: [Int],
+  root: Stage,
+  count: Int,
+) {
+  require ours.size == places.size,
+    theirs.size == places.size,
+    root < places.size,
+    0 <= count <= places.size
+  require solves(queues, ours), solves(queues, theirs)
+  require every stage in 0..places.size { hangs_from_root(queues, places, stage) }
+  claim part_gcd(places, ours, root, count) >= 0
+  claim part_gcd(places, ours, root, count) * theirs[root] % ours[root] == 0
+
+  if count > 0 {
+    last = count - 1
+    gcd_is_in_proportion(queues, places, ours, theirs, root, last)
+    if places[last].root == root {
+      in_proportion(queues, places, ours, theirs, last)
+      division_is_unique(ours[last] * theirs[root], ours[root], theirs[last], 0)
+      euclid_keeps_multiples(
+        part_gcd(places, ours, root, last),
+        ours[last],
+        theirs[root],
+        ours[root],
+      )
+    }
+  }
+}
+
+// A solution with no common factor in a connected part is the smallest there.
+proof fn coprime_is_smallest(
+  queues: [Queue],
+  places: [Place],
+  ours: [Int],
+  theirs: [Int],
+  stage: Stage,
+) {
+  require ours.size == places.size, theirs.size == places.size, stage < places.size
+  require solves(queues, ours), solves(queues, theirs)
+  require every each_stage in 0..places.size { hangs_from_root(queues, places, each_stage) }
+  require part_gcd(places, ours, places[stage].root, places.size) == 1
+  claim ours[stage] <= theirs[stage]
+
+  root = places[stage].root
+  in_proportion(queues, places, ours, theirs, stage)
+  gcd_is_in_proportion(queues, places, ours, theirs, root, places.size)
+  prove theirs[root] >= ours[root]
+}
