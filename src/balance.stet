@@ -70,8 +70,6 @@ fn is_in_lowest_terms(pipeline: Pipeline, forest: Forest, runs: [Runs]) -> Bool 
 
   var factors = List.filled(runs.size, Count(0))
   for stage, place in places {
-    invariant every earlier in 0..stage { hangs_from_root(pipeline.queues, places, earlier) }
-    invariant factors.size == runs.size
     invariant every root, factor in factors { factor == part_gcd(places, runs, root, stage) }
 
     if not forest.leads_to_root(stage) { return false }

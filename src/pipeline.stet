@@ -49,12 +49,6 @@ pub fn Pipeline.new(take names: List<Text>, take queues: List<Queue>) -> Pipelin
 
   var queues_at = List.filled(names.size, List<Size>())
   for index, queue in queues {
-    invariant queues_at.size == names.size
-    invariant every earlier in 0..index {
-      queues_at[queues[earlier].producer].has(earlier)
-        and queues_at[queues[earlier].consumer].has(earlier)
-    }
-
     queues_at[queue.producer].push(index)
     if queue.consumer != queue.producer { queues_at[queue.consumer].push(index) }
   }

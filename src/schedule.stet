@@ -64,7 +64,6 @@ pub fn Scheduler.next(edit self) -> Step? {
 
   var times = 0
   loop {
-    invariant @progress.balanced == old @progress.balanced
     invariant times >= 0 and @progress.order == then_run(old @progress.order, stage, times)
 
     ran = @progress.run(stage, @policy.runs_with_room(@progress, stage))

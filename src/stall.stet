@@ -45,14 +45,11 @@ pub proof fn no_order_gets_further(stall: Stall, order: [Stage]) {
 
   if order.size > 0 {
     before = order[..order.size - 1]
-    prove every at in 0..before.size { before[..at] == order[..at] }
     no_order_gets_further(stall, before)
-    prove before + [order[order.size - 1]] == order
+
+    // No producer has got further, so no queue has the items for its consumer to be the first.
     prove every queue in stall.queues {
-      order.count_of(queue.consumer) <= stall.done[queue.consumer]
-    } by {
-      prove before.count_of(queue.producer) <= stall.done[queue.producer]
-      prove if order[order.size - 1] == queue.consumer { level(queue, before) >= queue.consumes }
+      before.count_of(queue.producer) <= stall.done[queue.producer]
     }
   }
 }

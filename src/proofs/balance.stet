@@ -35,8 +35,6 @@ proof fn in_proportion(queues: [Queue], places: [Place], ours: [Int], theirs: [I
   claim ours[stage] * theirs[places[stage].root] == theirs[stage] * ours[places[stage].root]
   decreases places[stage].depth
 
-  prove hangs_from_root(queues, places, stage)
-
   if places[stage].link is some(link) {
     parent = link.across_from(stage)
     root = places[stage].root
@@ -53,9 +51,8 @@ proof fn euclid_keeps_multiples(a: Int, b: Int, scale: Int, unit: Int) {
   decreases b
 
   if b > 0 {
-    quotient = a * scale / unit - a / b * (b * scale / unit)
-    prove a % b * scale == quotient * unit
-    division_is_unique(a % b * scale, unit, quotient, 0)
+    // The scaled remainder is a difference of two multiples of the unit.
+    prove a % b * scale == (a * scale / unit - a / b * (b * scale / unit)) * unit
     euclid_keeps_multiples(b, a % b, scale, unit)
   }
 }
@@ -84,7 +81,6 @@ proof fn gcd_is_in_proportion(
     gcd_is_in_proportion(queues, places, ours, theirs, root, last)
     if places[last].root == root {
       in_proportion(queues, places, ours, theirs, last)
-      division_is_unique(ours[last] * theirs[root], ours[root], theirs[last], 0)
       euclid_keeps_multiples(
         part_gcd(places, ours, root, last),
         ours[last],

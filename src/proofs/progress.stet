@@ -21,22 +21,7 @@ proof fn level_after(queue: Queue, order: [Stage], stage: Stage, times: Int) {
     == level(queue, order) + times * change(queue, stage)
 
   counts_after(order, stage, times, queue.producer)
-  counts_after(order, stage, times, queue.consumer)
-}
-
-proof fn one_run_is_fed(queue: Queue, order: [Stage], stage: Stage) {
-  require never_starves(queue, order)
-  require if stage == queue.consumer { level(queue, order) >= queue.consumes }
-  claim never_starves(queue, order + [stage])
-
-  prove every at in 0..=order.size { (order + [stage])[..at] == order[..at] }
-}
-
-proof fn one_run_fits(queue: Queue, order: [Stage], stage: Stage, size: Int) {
-  require never_overfills(queue, order, size), level(queue, order + [stage]) <= size
-  claim never_overfills(queue, order + [stage], size)
-
-  prove every at in 0..=order.size { (order + [stage])[..at] == order[..at] }
+  counts_after(order, stage, times, queue.consumer)  // The level depends on both ends' counts.
 }
 
 proof fn runs_are_fed(queue: Queue, order: [Stage], stage: Stage, times: Int) {
@@ -48,7 +33,6 @@ proof fn runs_are_fed(queue: Queue, order: [Stage], stage: Stage, times: Int) {
   if times > 0 {
     runs_are_fed(queue, order, stage, times - 1)
     level_after(queue, order, stage, times - 1)
-    one_run_is_fed(queue, then_run(order, stage, times - 1), stage)
   }
 }
 
@@ -60,11 +44,9 @@ proof fn runs_fit(queue: Queue, order: [Stage], stage: Stage, times: Int, size: 
   claim never_overfills(queue, then_run(order, stage, times), size)
 
   if times > 0 {
-    prove order[..order.size] == order
     level_after(queue, order, stage, times)
     level_after(queue, order, stage, times - 1)
     runs_fit(queue, order, stage, times - 1, size)
-    one_run_fits(queue, then_run(order, stage, times - 1), stage, size)
   }
 }
 
@@ -74,10 +56,6 @@ proof fn never_negative(queue: Queue, order: [Stage]) {
 
   if order.size > 0 {
     before = order[..order.size - 1]
-    last = order[order.size - 1]
-    prove every at in 0..before.size { before[..at] == order[..at] }
     never_negative(queue, before)
-    prove then_run(before, last, 1) == order
-    level_after(queue, before, last, 1)
   }
 }

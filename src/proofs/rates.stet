@@ -33,7 +33,6 @@ proof fn ratio_carries(
   prove other * down == runs[stage] * up
   prove far.relates(base, other) by {
     scale = near.denominator.value() * down
-    prove other * scale == base * (near.numerator.value() * up)
     prove other * far.denominator.value() * scale == base * far.numerator.value() * scale
   }
 }
@@ -41,7 +40,4 @@ proof fn ratio_carries(
 proof fn ratio_is_unique(base: Int, runs: Int, a: Ratio, b: Ratio) {
   require base >= 1, a.relates(base, runs), b.relates(base, runs)
   claim b.relates(a.denominator.value(), a.numerator.value())
-
-  prove base * (a.numerator.value() * b.denominator.value())
-    == base * (a.denominator.value() * b.numerator.value())
 }
