@@ -106,7 +106,7 @@ test "a stalled loop exits with 4, and shows what each stage is waiting for" wit
             line 1: lidar 1 -> 4 mapper
               mapper never runs: it needs 4, and the queue holds 3
             line 2: mapper 4 -> 1 lidar start 3
-              lidar stops after run 3: it needs 1, and the queue holds 0
+              lidar can't get past run 3: it needs 1, and the queue holds 0
 
           """,
       }

@@ -81,7 +81,7 @@ pub fn stalled_loop(pipeline: Pipeline, found: Stall) -> Text {
   for queue in found.queues {
     consumer = pipeline.names[queue.consumer]
     runs = found.done[queue.consumer]
-    outcome = if runs == 0 { "never runs" } else { "stops after run {runs}" }
+    outcome = if runs == 0 { "never runs" } else { "can't get past run {runs}" }
     held = queue.held_after(found.done)
     text.add("\n{quoted(pipeline, queue)}")
     text.add("\n    {consumer} {outcome}: it needs {queue.consumes}, and the queue holds {held}")

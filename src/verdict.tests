@@ -13,6 +13,11 @@ test "a stall names its loop in order, and not the stages that are stuck behind 
   expect stalled_lines("a 1 -> 1 b\nx 1 -> 1 x") == [2]
 }
 
+test "a stall gives the most that its stages could run, even if another loop stops them sooner" {
+  text = "a 1 -> 4 b\nb 4 -> 1 a start 3\nup 1 -> 1 up\nup 1 -> 1 a"
+  expect verdict_on(text) is :stalled(found) and found.done == [3, 0, 0]
+}
+
 test "a pipeline with both faults has mismatched rates" {
   expect verdict_on("a 1 -> 1 b\nb 1 -> 1 a\nx 1 -> 2 x") is :mismatched(_)
 }
