@@ -3,6 +3,7 @@
 ## Open questions
 - **Does a run need room for its output while it still holds its input?** SPEC.md doesn't say. Here a run takes its inputs and then adds its outputs, and runs don't overlap. It only changes the size of a queue from a stage to itself.
 - **How small should the queues be?** SPEC.md only asks that they never overfill. We prefer small queues to a short schedule, but don't search for the smallest total, which is NP-hard.
+- **Should a very long schedule be refused?** SPEC.md gives no limit, so it is printed in full, even if that would take years. The numbers of runs come first, so the user can see that and stop it.
 - **What if a pipeline has both faults?** It's reported as mismatched rates, since no number of starting items would mend it.
 
 ## Rules that always hold
@@ -13,3 +14,13 @@
 5. Rates are only called mismatched if no numbers of runs could balance them.
 6. A loop is only called stalled if the rates balance, and no order of runs could keep it going.
 7. A pipeline that has a schedule gets one.
+
+## Other rules
+- The words of a line are separated by spaces or tabs. A stage's name starts with a letter, and has only ASCII letters, digits, `_`, `-` and `.`. Case matters.
+- A rate is from 1 to 2^63 - 1, and starting items are from 0 to 2^63 - 1. Input with no queues is refused.
+- A stage may feed itself, and two stages may share several queues, which are told apart by their lines.
+- Parts of a pipeline that no queue connects are balanced separately, and share one schedule.
+- Only one fault is reported. A mistake in the input comes first, then mismatched rates, then too many runs, and then a stalled loop.
+- Stages are listed in the order that they're first named, and queues in the order of their lines. The same input always gives the same output.
+- A schedule has no limit on its length, and only runs of one stage in a row are folded into a line. It's printed as it's found, in memory that doesn't grow with it.
+- Before anything is printed, each loop is played through its own shortest schedule. So a loop that takes billions of steps delays the answer by minutes or more.

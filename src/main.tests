@@ -3,7 +3,7 @@ import random
 import server/scenarios { CommandResult, run_command }
 import ./model { Edge }
 
-const mapping = "lidar 1 -> 4 mapper\nmapper 4 -> 1 lidar start 4\n"
+const mapping: Str = embed "../examples/mapping.txt"
 
 fn with_tool(scene: fn()) {
   scenarios.run(main, autostart: false, files: [("mapping.txt", mapping)], scene)
