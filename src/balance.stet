@@ -1,7 +1,7 @@
 // The smallest whole number of runs for each stage that leaves every queue as it was.
 part proofs/balance
 
-import ./forest { Forest, Place }
+import ./forest { Forest, Place, hangs_from_root }
 import ./meaning { RunCounts, balances, is_smallest, solves }
 import ./pipeline { Count, Pipeline, Queue, Stage }
 import ./rates
@@ -62,7 +62,7 @@ fn is_solution(pipeline: Pipeline, runs: [Runs]) -> Bool {
 
 // Checks that the runs have no common factor in any connected part.
 fn is_in_lowest_terms(pipeline: Pipeline, forest: Forest, runs: [Runs]) -> Bool {
-  proved require forest.links_within(pipeline.queues) and solves(pipeline.queues, runs)
+  proved require forest.spans(pipeline) and solves(pipeline.queues, runs)
   claim if result { is_smallest(pipeline.queues, runs) }
 
   places = forest.places
@@ -72,7 +72,6 @@ fn is_in_lowest_terms(pipeline: Pipeline, forest: Forest, runs: [Runs]) -> Bool 
   for stage, place in places {
     invariant every root, factor in factors { factor == part_gcd(places, runs, root, stage) }
 
-    if not forest.leads_to_root(stage) { return false }
     factors[place.root] = common_factor(factors[place.root], runs[stage])
   }
 

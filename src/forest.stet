@@ -13,28 +13,64 @@ pub data Forest {
   order: List<Stage>,   // every stage, after the one that it's linked to
 }
 
-pub spec fn Forest.links_within(self, queues: [Queue]) -> Bool {
-  every place in @places {
-    if place.link is some(link) { queues.has(link) }
-  }
+// The pipeline's own queues lead from each of its stages to that stage's root, and no queue leads
+// out of a tree.
+pub spec fn Forest.spans(self, pipeline: Pipeline) -> Bool {
+  @places.size == pipeline.names.size
+    and (every stage in 0..@places.size { hangs_from_root(pipeline.queues, @places, stage) })
+    and every queue in pipeline.queues {
+      @places[queue.producer].root == @places[queue.consumer].root
+    }
+}
+
+// The stage is a root, or one of the queues joins it to a stage that's nearer to the same root.
+pub spec fn hangs_from_root(queues: [Queue], places: [Place], stage: Stage) -> Bool {
+  if stage >= places.size or places[stage].root >= places.size { return false }
+  place = places[stage]
+  link = place.link else return place.root == stage
+  parent = link.across_from(stage)
+  queues.has(link)
+    and link.touches(stage)
+    and parent < places.size
+    and places[parent].depth < place.depth
+    and places[parent].root == place.root
 }
 
 // The search is breadth-first, which keeps the paths in a report short.
 pub fn Forest.of(pipeline: Pipeline) -> Forest {
-  claim result.links_within(pipeline.queues)
+  claim result.spans(pipeline)
 
   count = pipeline.names.size
   var places = List.filled_by(count, stage => Place { root: stage, depth: 0, link: none })
   var order = List<Stage>(), is_placed = List.filled(count, false), visited = 0
   for root in 0..count {
+    invariant is_partial_forest(pipeline, places, order, is_placed)
+    invariant every stage in 0..root { is_placed[stage] }
+    invariant visited == order.size
+    invariant every stage in order { is_closed(pipeline, places, is_placed, stage) }
+
     if is_placed[root] { continue }
     is_placed[root] = true
     order.push(root)
 
     while visited < order.size {
+      invariant is_partial_forest(pipeline, places, order, is_placed)
+      invariant every stage in 0..=root { is_placed[stage] }
+      invariant 0 <= visited <= order.size
+      invariant every at in 0..visited { is_closed(pipeline, places, is_placed, order[at]) }
+      invariant every at in visited..order.size { places[order[at]].root == root }
+
       stage = order[visited]
-      visited += 1
-      for index in pipeline.queues_at[stage] {
+      for done, index in pipeline.queues_at[stage] {
+        invariant is_partial_forest(pipeline, places, order, is_placed)
+        invariant every earlier in 0..=root { is_placed[earlier] }
+        invariant 0 <= visited < order.size and order[visited] == stage
+        invariant every at in 0..visited { is_closed(pipeline, places, is_placed, order[at]) }
+        invariant every at in visited..order.size { places[order[at]].root == root }
+        invariant every earlier in pipeline.queues_at[stage][..done] {
+          is_placed[pipeline.queues[earlier].across_from(stage)]
+        }
+
         queue = pipeline.queues[index]
         next = queue.across_from(stage)
         if is_placed[next] { continue }
@@ -46,10 +82,44 @@ pub fn Forest.of(pipeline: Pipeline) -> Forest {
           link: queue,
         }
       }
+
+      visited += 1
     }
   }
 
   Forest { places, order }
+}
+
+// Each stage so far hangs from its root, by way of stages that are placed and so won't move.
+spec fn is_partial_forest(
+  pipeline: Pipeline,
+  places: [Place],
+  order: [Stage],
+  is_placed: [Bool],
+) -> Bool {
+  places.size == pipeline.names.size
+    and is_placed.size == places.size
+    and (every stage in order { stage < places.size and is_placed[stage] })
+    and (every stage in 0..places.size {
+      if is_placed[stage] { order.has(stage) }
+    })
+    and every stage, place in places {
+      hangs_from_root(pipeline.queues, places, stage)
+        and if place.link is some(link) { is_placed[stage] and is_placed[link.across_from(stage)] }
+    }
+}
+
+// Both ends of each of the stage's queues are placed, in the same tree.
+spec fn is_closed(pipeline: Pipeline, places: [Place], is_placed: [Bool], stage: Stage) -> Bool {
+  places.size == pipeline.names.size
+    and is_placed.size == places.size
+    and every queue in pipeline.queues {
+      if queue.touches(stage) {
+        is_placed[queue.producer]
+          and is_placed[queue.consumer]
+          and places[queue.producer].root == places[queue.consumer].root
+      }
+    }
 }
 
 // Returns the tree's queues that lead from one stage to another in the same part.
@@ -68,16 +138,6 @@ pub fn Forest.path(self, from: Stage, to: Stage) -> List<Queue> {
   }
 
   outward + inward.reversed()
-}
-
-// Checks that the stage is a root, or is linked to a stage that's nearer to the same root.
-pub fn Forest.leads_to_root(self, stage: Stage) -> Bool {
-  place = @places[stage]
-  link = place.link else return place.root == stage
-  parent = @places[link.across_from(stage)]
-  (stage == link.producer or stage == link.consumer)
-    and parent.depth < place.depth
-    and parent.root == place.root
 }
 
 fn Forest.climb(self, stage: Stage, edit trail: List<Queue>) -> Stage {

@@ -17,6 +17,8 @@ pub data Queue {
   start: Count,  // what it holds before any stage runs
 }
 
+pub spec fn Queue.touches(self, stage: Int) -> Bool { stage == @producer or stage == @consumer }
+
 // Given the stage at one end of the queue, returns the stage at the other.
 pub fn Queue.across_from(self, stage: Stage) -> Stage {
   if stage == @producer { @consumer } else { @producer }
@@ -40,6 +42,9 @@ pub type Pipeline {
   claim @queues_at.size == @names.size
   claim every index, queue in @queues {
     @queues_at[queue.producer].has(index) and @queues_at[queue.consumer].has(index)
+  }
+  claim every stage, indexes in @queues_at {
+    every index in indexes { index < @queues.size and @queues[index].touches(stage) }
   }
 
 pub fn Pipeline.new(take names: List<Text>, take queues: List<Queue>) -> Pipeline {

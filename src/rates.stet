@@ -16,7 +16,7 @@ pub data Mismatch {
 
 // Returns how often each stage runs for one run of its root, or fails with a Mismatch.
 pub fn relative_runs(pipeline: Pipeline, forest: Forest) -> List<Ratio> {
-  proved require forest.links_within(pipeline.queues)
+  proved require forest.spans(pipeline)
   claim if fails {
     every counts: RunCounts { not solves(pipeline.queues, counts.runs) }
   }

@@ -1,18 +1,5 @@
 part of balance
 
-// The stage is a root, or one of the queues joins it to a stage that's nearer to the same root.
-spec fn hangs_from_root(queues: [Queue], places: [Place], stage: Stage) -> Bool {
-  if stage >= places.size { return false }
-  place = places[stage]
-  link = place.link else return place.root == stage
-  parent = link.across_from(stage)
-  queues.has(link)
-    and (stage == link.producer or stage == link.consumer)
-    and parent < places.size
-    and places[parent].depth < place.depth
-    and places[parent].root == place.root
-}
-
 spec fn euclid(a: Int, b: Int) -> Int {
   decreases max(b, 0)
 
