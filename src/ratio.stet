@@ -1,11 +1,13 @@
 // Positive fractions of any size. A chain of rates soon multiplies past 64 bits, and whether the
 // rates match mustn't depend on that.
 import big { Nat }
+import ./divisors { are_coprime, euclid }
 import ./pipeline { Rate }
 
 // It's always in lowest terms, so `==` compares values.
 pub type Ratio { pub readonly numerator: Nat, pub readonly denominator: Nat }
   claim @numerator.value() > 0 and @denominator.value() > 0
+  claim are_coprime(@numerator.value(), @denominator.value())
 
 pub Ratio is Equal
 
@@ -25,10 +27,16 @@ pub fn Ratio.scaled(self, up: Rate, down: Rate) -> Ratio {
   claim result.relates(@denominator.value() * down, @numerator.value() * up)
 
   // Canceling first means that each gcd has a small number on one side, which keeps it quick.
-  (small_up, small_down) = cancel(nat(up), nat(down))
-  (numerator, factor_down) = cancel(@numerator, small_down)
-  (factor_up, denominator) = cancel(small_up, @denominator)
-  Ratio { numerator: numerator.mul(factor_up), denominator: denominator.mul(factor_down) }
+  common = divisors.gcd(up, down)
+  proof divisors.gcd_cancels(up, down)
+  (small_up, small_down) = (up / common, down / common)
+  top = cancel(@numerator, small_down)
+  bottom = cancel(@denominator, small_up)
+  proof stays_in_lowest_terms(self, small_up, small_down, top, bottom)
+  Ratio {
+    numerator: top.large.mul(nat(bottom.small)),
+    denominator: bottom.large.mul(nat(top.small)),
+  }
 }
 
 // Compares by multiplying out, so it doesn't rely on the ratios being in lowest terms.
@@ -40,24 +48,52 @@ pub fn Ratio.differs_from(self, other: Ratio) -> Bool {
 
 // Returns the numerator and the denominator, or none if one of them doesn't fit in an Int.
 pub fn Ratio.to_ints(self) -> (Int, Int)? {
+  claim (result is none) == (max(@numerator.value(), @denominator.value()) > Int.max_value())
+  claim if result is some((top, bottom)) {
+    top == @numerator.value() and bottom == @denominator.value()
+  }
+
   (try Int.of(try @numerator.to_u64()), try Int.of(try @denominator.to_u64()))
 }
 
 fn nat(rate: Rate) -> Nat { Nat.from_u64(u64(rate)) }
 
-fn cancel(a: Nat, b: Nat) -> (Nat, Nat) {
-  proved require a.value() > 0 and b.value() > 0
-  claim result.0.value() > 0 and result.1.value() > 0
-  claim result.0.value() * b.value() == result.1.value() * a.value()
+// What's left of two numbers once their gcd, `common`, is divided out.
+data Canceled { large: Nat, small: Rate, common: Rate }
 
-  common = a.gcd(b)
-  (divide_exactly(a, common), divide_exactly(b, common))
+spec fn Canceled.comes_from(self, large: Int, small: Int) -> Bool {
+  @large.value() * @common == large
+    and @small * @common == small
+    and are_coprime(@large.value(), @small)
 }
 
-fn divide_exactly(n: Nat, divisor: Nat) -> Nat {
-  claim result.value() * divisor.value() == n.value()
+// Nat.gcd isn't proved, and after one division both numbers fit in an Int anyway.
+fn cancel(large: Nat, small: Rate) -> Canceled {
+  proved require large.value() > 0
+  claim result.comes_from(large.value(), small)
 
-  division = n.div_rem(divisor) else panic("the gcd of positive numbers was 0")
-  if not division.remainder.is_zero() { panic("a gcd didn't divide its number") }
-  division.quotient
+  remainder = divide(large, small).remainder.to_u64() else panic("a remainder is below its divisor")
+  common = divisors.gcd(small, Int(remainder))
+  prove common == euclid(large.value(), small)
+  proof divisors.gcd_cancels(large.value(), small)
+  Canceled { large: divide(large, common).quotient, small: small / common, common }
+}
+
+fn divide(n: Nat, divisor: Rate) -> big.NatDivision {
+  n.div_rem(nat(divisor)) else panic("a rate isn't 0")
+}
+
+// Each factor of the new numerator is coprime to each factor of the new denominator.
+proof fn stays_in_lowest_terms(ratio: Ratio, up: Int, down: Int, top: Canceled, bottom: Canceled) {
+  require are_coprime(up, down)
+  require top.comes_from(ratio.numerator.value(), down),
+    bottom.comes_from(ratio.denominator.value(), up)
+  claim are_coprime(top.large.value() * bottom.small, bottom.large.value() * top.small)
+
+  divisors.coprime_factors(top.large.value(), top.common, bottom.large.value(), bottom.common)
+  divisors.coprime_factors(bottom.small, bottom.common, top.small, top.common)
+  divisors.coprime_factors(bottom.large.value(), 1, bottom.small, 1)
+  divisors.coprime_product(top.large.value(), bottom.small, bottom.large.value())
+  divisors.coprime_product(top.large.value(), bottom.small, top.small)
+  divisors.coprime_product(bottom.large.value(), top.small, top.large.value() * bottom.small)
 }
