@@ -1,5 +1,5 @@
 // The terms that the claims use. An order lists stages, with one entry for each run.
-import ./pipeline { Queue, Stage }
+import ./pipeline { Pipeline, Queue, Stage }
 
 // These let a claim range over every order, or every count of runs, with no limit on their size.
 pub spec data Order { stages: List<Stage> }
@@ -15,6 +15,16 @@ pub spec fn balances(queue: Queue, runs: [Int]) -> Bool {
 // Every stage runs at least once, and every queue balances.
 pub spec fn solves(queues: [Queue], runs: [Int]) -> Bool {
   (every count in runs { count >= 1 }) and every queue in queues { balances(queue, runs) }
+}
+
+// The counts give a number of runs for each stage of the pipeline, and solve it.
+pub spec fn is_solution(pipeline: Pipeline, runs: [Int]) -> Bool {
+  runs.size == pipeline.names.size and solves(pipeline.queues, runs)
+}
+
+// Some numbers of runs, however large, balance every queue.
+pub spec fn rates_match(pipeline: Pipeline) -> Bool {
+  any counts: RunCounts { is_solution(pipeline, counts.runs) }
 }
 
 // No solution runs any stage less often than this one does.

@@ -2,7 +2,7 @@
 part proofs/rates
 
 import ./forest { Forest }
-import ./meaning { RunCounts, balances, solves }
+import ./meaning { RunCounts, balances, is_solution, rates_match, solves }
 import ./pipeline { Pipeline, Queue, Stage }
 import ./ratio { Ratio }
 
@@ -14,6 +14,17 @@ pub data Mismatch {
   by_path: Ratio,
 }
 
+// In every solution, each stage runs its ratio times as often as its root.
+pub spec fn are_relative_runs(pipeline: Pipeline, forest: Forest, ratios: [Ratio]) -> Bool {
+  forest.spans(pipeline) and ratios.size == pipeline.names.size and every counts: RunCounts {
+    if is_solution(pipeline, counts.runs) {
+      every stage, ratio in ratios {
+        ratio.relates(counts.runs[forest.places[stage].root], counts.runs[stage])
+      }
+    }
+  }
+}
+
 // Returns how often each stage runs for one run of its root, or fails with a Mismatch.
 pub fn relative_runs(pipeline: Pipeline, forest: Forest) -> List<Ratio> {
   proved require forest.spans(pipeline)
@@ -21,16 +32,39 @@ pub fn relative_runs(pipeline: Pipeline, forest: Forest) -> List<Ratio> {
     every counts: RunCounts { not solves(pipeline.queues, counts.runs) }
   }
 
+  claim if succeeds {
+    rates_match(pipeline) and are_relative_runs(pipeline, forest, result)
+  }
+
   var ratios = List.filled(pipeline.names.size, Ratio.one())
   for stage in forest.order {
+    invariant ratios.size == pipeline.names.size and roots_run_once(forest, ratios)
+
     link = forest.places[stage].link else continue
     parent = link.across_from(stage)
     ratios[stage] = across(link, parent, ratios[parent])
   }
 
-  for queue in pipeline.queues {
+  for at, queue in pipeline.queues {
+    invariant every earlier in pipeline.queues[..at] { agrees(earlier, ratios) }
+
     if across(queue, queue.producer, ratios[queue.producer]) != ratios[queue.consumer] {
       fail mismatch_between(queue, forest.path(queue.producer, queue.consumer))
+    }
+  }
+
+  proof ratios_give_a_solution(pipeline, ratios)
+  prove every counts: RunCounts {
+    if is_solution(pipeline, counts.runs) {
+      every stage, ratio in ratios {
+        ratio.relates(counts.runs[forest.places[stage].root], counts.runs[stage])
+      }
+    }
+  } by {
+    prove every stage, ratio in ratios {
+      ratio.relates(counts.runs[forest.places[stage].root], counts.runs[stage])
+    } by {
+      solution_follows_ratios(pipeline, forest, ratios, counts.runs, stage)
     }
   }
 
