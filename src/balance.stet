@@ -1,10 +1,14 @@
 // The smallest whole number of runs for each stage that leaves every queue as it was.
 part proofs/balance
 
+import ./divisors { are_coprime }
 import ./forest { Forest, Place, hangs_from_root }
-import ./meaning { RunCounts, balances, is_smallest, solves }
+import ./meaning {
+  RunCounts, balances, has_too_many, is_smallest, needs_too_many_runs, rates_match, solves,
+}
 import ./pipeline { Count, Pipeline, Queue, Stage }
 import ./rates
+import ./ratio { Ratio }
 
 pub type Runs = Int where it >= 1
 
@@ -23,11 +27,28 @@ pub fn solve(pipeline: Pipeline) -> Balanced {
     every counts: RunCounts { not solves(pipeline.queues, counts.runs) }
   }
 
+  claim if fails TooManyRuns {} { rates_match(pipeline) and needs_too_many_runs(pipeline) }
+
   forest = Forest.of(pipeline)
+  ratios = rates.relative_runs(pipeline, forest)
   var fractions = List<(Int, Int)>()
-  for ratio in rates.relative_runs(pipeline, forest) {
+  for stage, ratio in ratios {
+    invariant fractions.size == stage
+    invariant every at, fraction in fractions {
+      fraction.0 == ratios[at].numerator.value() and fraction.1 == ratios[at].denominator.value()
+    }
+
     // A stage runs at least its numerator's times, and its root at least the denominator's.
-    fractions.push(ratio.to_ints() else fail TooManyRuns {})
+    fraction = ratio.to_ints() else {
+      proof large_ratio_needs_too_many(pipeline, forest, ratios, stage)
+      fail TooManyRuns {}
+    }
+
+    fractions.push(fraction)
+  }
+
+  prove every counts: RunCounts {
+    if meaning.is_solution(pipeline, counts.runs) { follows(fractions, forest, counts.runs) }
   }
 
   runs = clear_denominators(fractions, forest)
@@ -38,14 +59,26 @@ pub fn solve(pipeline: Pipeline) -> Balanced {
 
 // Each root runs as often as the least common multiple of the denominators in its part.
 fn clear_denominators(fractions: [(Int, Int)], forest: Forest) -> List<Runs> {
-  var root_runs = List.filled(fractions.size, 1)
+  proved require are_in_lowest_terms(fractions, forest)
+  claim if fails {
+    every counts: RunCounts {
+      if follows(fractions, forest, counts.runs) { has_too_many(counts.runs) }
+    }
+  }
+
+  var root_runs = List.filled(fractions.size, Runs(1))
   for stage, (_, denominator) in fractions {
-    edit multiple = root_runs[forest.places[stage].root]
-    multiple = product(multiple / multiple.gcd(denominator), denominator)
+    invariant root_runs.size == fractions.size and divide_every_count(root_runs, fractions, forest)
+
+    root = forest.places[stage].root
+    proof lcm_divides_every_count(root_runs, fractions, forest, stage)
+    multiple = root_runs[root]
+    root_runs[root] = product(multiple / divisors.gcd(multiple, denominator), denominator)
   }
 
   var runs = List<Runs>()
   for stage, (numerator, denominator) in fractions {
+    proof no_count_is_lower(root_runs, fractions, forest, stage)
     runs.push(product(root_runs[forest.places[stage].root] / denominator, numerator))
   }
 

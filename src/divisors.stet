@@ -86,3 +86,30 @@ pub proof fn coprime_product(a: Int, b: Int, other: Int) {
     b: first.b + first.a * a * second.b,
   })
 }
+
+// If a fraction in lowest terms equals `top / bottom`, its denominator divides `bottom`.
+pub proof fn denominator_divides(numerator: Int, denominator: Int, top: Int, bottom: Int) {
+  require are_coprime(numerator, denominator), bottom > 0, top * denominator == bottom * numerator
+  claim bottom % denominator == 0 and denominator <= bottom and numerator <= top
+
+  weights = bezout(numerator, denominator)
+  times = weights.a * top + weights.b * bottom
+  prove bottom == times * denominator
+  division_is_unique(bottom, denominator, times, 0)
+}
+
+pub spec fn lcm(a: Int, b: Int) -> Int {
+  if a > 0 and b > 0 { a / euclid(a, b) * b } else { 0 }
+}
+
+pub proof fn lcm_is_least(a: Int, b: Int, multiple: Int) {
+  require a > 0, b > 0, multiple > 0, multiple % a == 0, multiple % b == 0
+  claim 0 < lcm(a, b) <= multiple and multiple % lcm(a, b) == 0
+
+  gcd_divides(a, b)
+  weights = bezout(a, b)
+  times = weights.a * (multiple / b) + weights.b * (multiple / a)
+  prove multiple * euclid(a, b) == times * a * b
+  prove multiple * euclid(a, b) == times * lcm(a, b) * euclid(a, b)
+  division_is_unique(multiple, lcm(a, b), times, 0)
+}

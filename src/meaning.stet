@@ -27,6 +27,17 @@ pub spec fn rates_match(pipeline: Pipeline) -> Bool {
   any counts: RunCounts { is_solution(pipeline, counts.runs) }
 }
 
+// Every solution runs some stage 2^63 times or more.
+pub spec fn needs_too_many_runs(pipeline: Pipeline) -> Bool {
+  every counts: RunCounts {
+    if is_solution(pipeline, counts.runs) { has_too_many(counts.runs) }
+  }
+}
+
+pub spec fn has_too_many(runs: [Int]) -> Bool {
+  any count in runs { count >= 1 << 63 }
+}
+
 // No solution runs any stage less often than this one does.
 pub spec fn is_smallest(queues: [Queue], runs: [Int]) -> Bool {
   every other: RunCounts {

@@ -1,6 +1,6 @@
 // Decides whether a pipeline has a schedule, before any of one is printed.
 import ./balance { Balanced, Runs }
-import ./meaning { Order, RunCounts, never_starves, solves }
+import ./meaning { Order, RunCounts, needs_too_many_runs, never_starves, rates_match, solves }
 import ./pipeline { Pipeline }
 import ./rates { Mismatch }
 import ./schedule { Scheduler }
@@ -15,6 +15,9 @@ pub fn judge(pipeline: Pipeline) -> Verdict {
   claim if result is :mismatched(_) {
     every counts: RunCounts { not solves(pipeline.queues, counts.runs) }
   }
+
+  // Runs are only called too many if the rates balance, and no solution fits in an Int.
+  claim if result is :too_many_runs { rates_match(pipeline) and needs_too_many_runs(pipeline) }
 
   // A stall is only reported if the rates balance, and no order could keep its stages running.
   claim if result is :stalled(_) {

@@ -97,3 +97,97 @@ proof fn coprime_is_smallest(
   gcd_is_in_proportion(queues, places, ours, theirs, root, places.size)
   prove theirs[root] >= ours[root]
 }
+
+spec fn are_in_lowest_terms(fractions: [(Int, Int)], forest: Forest) -> Bool {
+  forest.places.size == fractions.size and every stage, fraction in fractions {
+    are_coprime(fraction.0, fraction.1) and forest.places[stage].root < fractions.size
+  }
+}
+
+// Each stage runs at least once, and its fraction times as often as its root.
+spec fn follows(fractions: [(Int, Int)], forest: Forest, runs: [Int]) -> Bool {
+  are_in_lowest_terms(fractions, forest)
+    and runs.size == fractions.size
+    and every stage, fraction in fractions {
+      runs[stage] >= 1 and runs[stage] * fraction.1 == runs[forest.places[stage].root] * fraction.0
+    }
+}
+
+proof fn large_ratio_needs_too_many(
+  pipeline: Pipeline,
+  forest: Forest,
+  ratios: [Ratio],
+  stage: Stage,
+) {
+  require rates.are_relative_runs(pipeline, forest, ratios), stage < ratios.size
+  require max(ratios[stage].numerator.value(), ratios[stage].denominator.value()) >= 1 << 63
+  claim needs_too_many_runs(pipeline)
+
+  ratio = ratios[stage]
+  prove every counts: RunCounts {
+    if meaning.is_solution(pipeline, counts.runs) { has_too_many(counts.runs) }
+  } by {
+    root = forest.places[stage].root
+    divisors.denominator_divides(
+      ratio.numerator.value(),
+      ratio.denominator.value(),
+      counts.runs[stage],
+      counts.runs[root],
+    )
+  }
+}
+
+// Any runs that follow the fractions are multiples of these, stage by stage.
+spec fn divide_every_count(factors: [Runs], fractions: [(Int, Int)], forest: Forest) -> Bool {
+  factors.size == fractions.size and every counts: RunCounts {
+    if follows(fractions, forest, counts.runs) {
+      every stage, factor in factors { counts.runs[stage] % factor == 0 }
+    }
+  }
+}
+
+proof fn lcm_divides_every_count(
+  root_runs: [Runs],
+  fractions: [(Int, Int)],
+  forest: Forest,
+  stage: Stage,
+) {
+  require are_in_lowest_terms(fractions, forest), stage < fractions.size
+  require divide_every_count(root_runs, fractions, forest)
+
+  spec root = forest.places[stage].root
+  spec multiple = divisors.lcm(root_runs[root], fractions[stage].1)
+  claim every counts: RunCounts {
+    if follows(fractions, forest, counts.runs) {
+      0 < multiple <= counts.runs[root] and counts.runs[root] % multiple == 0
+    }
+  } by {
+    divisors.denominator_divides(
+      fractions[stage].0,
+      fractions[stage].1,
+      counts.runs[stage],
+      counts.runs[root],
+    )
+    divisors.lcm_is_least(root_runs[root], fractions[stage].1, counts.runs[root])
+  }
+}
+
+proof fn no_count_is_lower(
+  root_runs: [Runs],
+  fractions: [(Int, Int)],
+  forest: Forest,
+  stage: Stage,
+) {
+  require are_in_lowest_terms(fractions, forest), stage < fractions.size
+  require divide_every_count(root_runs, fractions, forest)
+
+  spec root = forest.places[stage].root
+  spec whole = root_runs[root] / fractions[stage].1
+  claim every counts: RunCounts {
+    if follows(fractions, forest, counts.runs) { whole * fractions[stage].0 <= counts.runs[stage] }
+  } by {
+    prove root_runs[root] <= counts.runs[root]
+    prove whole * fractions[stage].1 <= counts.runs[root]
+    prove whole * fractions[stage].0 * fractions[stage].1 <= counts.runs[stage] * fractions[stage].1
+  }
+}
