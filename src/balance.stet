@@ -2,11 +2,12 @@
 part proofs/balance
 
 import ./divisors { are_coprime }
-import ./forest { Forest, Place, hangs_from_root }
+import ./forest { Forest, root_is_its_own }
 import ./meaning {
-  RunCounts, balances, has_too_many, is_smallest, needs_too_many_runs, rates_match, solves,
+  RunCounts, balances, has_too_many, is_smallest, is_solution, needs_too_many_runs, rates_match,
+  solves,
 }
-import ./pipeline { Count, Pipeline, Queue, Stage }
+import ./pipeline { Pipeline, Queue, Stage }
 import ./rates
 import ./ratio { Ratio }
 
@@ -47,13 +48,16 @@ pub fn solve(pipeline: Pipeline) -> Balanced {
     fractions.push(fraction)
   }
 
+  prove every stage, place in forest.places { forest.places[place.root].root == place.root } by {
+    root_is_its_own(pipeline, forest, stage)
+  }
+
   prove every counts: RunCounts {
-    if meaning.is_solution(pipeline, counts.runs) { follows(fractions, forest, counts.runs) }
+    if is_solution(pipeline, counts.runs) { follows(fractions, forest, counts.runs) }
   }
 
   runs = clear_denominators(fractions, forest)
-  if not is_solution(pipeline, runs) { panic("the runs don't solve the balance equations") }
-  if not is_in_lowest_terms(pipeline, forest, runs) { panic("the runs aren't the smallest") }
+  proof following_solves(pipeline, fractions, forest, runs)
   Balanced { pipeline, runs }
 }
 
@@ -66,18 +70,34 @@ fn clear_denominators(fractions: [(Int, Int)], forest: Forest) -> List<Runs> {
     }
   }
 
+  claim if succeeds { follows(fractions, forest, result) }
+  claim if succeeds { is_below_every_count(result, fractions, forest) }
+
   var root_runs = List.filled(fractions.size, Runs(1))
   for stage, (_, denominator) in fractions {
     invariant root_runs.size == fractions.size and divide_every_count(root_runs, fractions, forest)
+    invariant every earlier in 0..stage {
+      root_runs[forest.places[earlier].root] % fractions[earlier].1 == 0
+    }
 
     root = forest.places[stage].root
     proof lcm_divides_every_count(root_runs, fractions, forest, stage)
     multiple = root_runs[root]
     root_runs[root] = product(multiple / divisors.gcd(multiple, denominator), denominator)
+    prove every earlier in 0..=stage {
+      root_runs[forest.places[earlier].root] % fractions[earlier].1 == 0
+    } by {
+      divisors.lcm_keeps_divisors(multiple, denominator, fractions[earlier].1)
+    }
   }
 
   var runs = List<Runs>()
   for stage, (numerator, denominator) in fractions {
+    invariant runs.size == stage and is_below_every_count(runs, fractions, forest)
+    invariant every earlier, count in runs {
+      count * fractions[earlier].1 == root_runs[forest.places[earlier].root] * fractions[earlier].0
+    }
+
     proof no_count_is_lower(root_runs, fractions, forest, stage)
     runs.push(product(root_runs[forest.places[stage].root] / denominator, numerator))
   }
@@ -86,46 +106,3 @@ fn clear_denominators(fractions: [(Int, Int)], forest: Forest) -> List<Runs> {
 }
 
 fn product(a: Int, b: Int) -> Int { a.checked_mul(b) else fail TooManyRuns {} }
-
-fn is_solution(pipeline: Pipeline, runs: [Runs]) -> Bool {
-  runs.size == pipeline.names.size and pipeline.queues.all(queue => {
-    i128(queue.produces) * runs[queue.producer] == i128(queue.consumes) * runs[queue.consumer]
-  })
-}
-
-// Checks that the runs have no common factor in any connected part.
-fn is_in_lowest_terms(pipeline: Pipeline, forest: Forest, runs: [Runs]) -> Bool {
-  proved require forest.spans(pipeline) and solves(pipeline.queues, runs)
-  claim if result { is_smallest(pipeline.queues, runs) }
-
-  places = forest.places
-  if places.size != runs.size { return false }
-
-  var factors = List.filled(runs.size, Count(0))
-  for stage, place in places {
-    invariant every root, factor in factors { factor == part_gcd(places, runs, root, stage) }
-
-    factors[place.root] = common_factor(factors[place.root], runs[stage])
-  }
-
-  if places.any(place => factors[place.root] != 1) { return false }
-
-  prove every other: RunCounts {
-    if other.runs.size == runs.size and solves(pipeline.queues, other.runs) {
-      every stage in 0..runs.size { runs[stage] <= other.runs[stage] }
-    }
-  } by {
-    prove every stage in 0..runs.size { runs[stage] <= other.runs[stage] } by {
-      coprime_is_smallest(pipeline.queues, places, runs, other.runs, stage)
-    }
-  }
-
-  true
-}
-
-// This is Int.gcd, in a form that the proof can follow step by step.
-fn common_factor(a: Count, b: Count) -> Count {
-  claim result == euclid(a, b)
-
-  if b == 0 { a } else { common_factor(b, a % b) }
-}

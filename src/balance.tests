@@ -28,11 +28,3 @@ test "a mismatch is still a mismatch where the runs wouldn't fit" {
   most = Int.max_value()
   expect runs_of("a {most} -> 1 b\nb {most} -> 1 c\nc 1 -> 2 c") fails rates.Mismatch { .. }
 }
-
-test "the checks refuse runs that don't balance, or that could be fewer in one part" {
-  pipeline = parse.pipeline_from("a 1 -> 2 b\nc 3 -> 1 d")
-  forest = Forest.of(pipeline)
-  expect is_solution(pipeline, [2, 1, 2, 6]) and not is_solution(pipeline, [2, 1, 1, 2])
-  expect is_in_lowest_terms(pipeline, forest, [2, 1, 1, 3])
-  expect not is_in_lowest_terms(pipeline, forest, [2, 1, 2, 6])
-}

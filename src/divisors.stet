@@ -113,3 +113,14 @@ pub proof fn lcm_is_least(a: Int, b: Int, multiple: Int) {
   prove multiple * euclid(a, b) == times * lcm(a, b) * euclid(a, b)
   division_is_unique(multiple, lcm(a, b), times, 0)
 }
+
+pub proof fn lcm_keeps_divisors(a: Int, b: Int, divisor: Int) {
+  require a > 0, b > 0, divisor > 0
+  claim if a % divisor == 0 or divisor == b { lcm(a, b) % divisor == 0 }
+
+  gcd_divides(a, b)
+  division_is_unique(lcm(a, b), b, a / euclid(a, b), 0)
+  if a % divisor == 0 {
+    division_is_unique(lcm(a, b), divisor, a / divisor * (b / euclid(a, b)), 0)
+  }
+}

@@ -24,7 +24,7 @@ pub spec fn Forest.spans(self, pipeline: Pipeline) -> Bool {
 }
 
 // The stage is a root, or one of the queues joins it to a stage that's nearer to the same root.
-pub spec fn hangs_from_root(queues: [Queue], places: [Place], stage: Stage) -> Bool {
+spec fn hangs_from_root(queues: [Queue], places: [Place], stage: Stage) -> Bool {
   if stage >= places.size or places[stage].root >= places.size { return false }
   place = places[stage]
   link = place.link else return place.root == stage
@@ -34,6 +34,16 @@ pub spec fn hangs_from_root(queues: [Queue], places: [Place], stage: Stage) -> B
     and parent < places.size
     and places[parent].depth < place.depth
     and places[parent].root == place.root
+}
+
+pub proof fn root_is_its_own(pipeline: Pipeline, forest: Forest, stage: Stage) {
+  require forest.spans(pipeline), stage < forest.places.size
+  claim forest.places[forest.places[stage].root].root == forest.places[stage].root
+  decreases forest.places[stage].depth
+
+  if forest.places[stage].link is some(link) {
+    root_is_its_own(pipeline, forest, link.across_from(stage))
+  }
 }
 
 // The search is breadth-first, which keeps the paths in a report short.

@@ -1,106 +1,13 @@
 part of balance
 
-spec fn euclid(a: Int, b: Int) -> Int {
-  decreases max(b, 0)
-
-  if a < 0 or b <= 0 { a } else { euclid(b, a % b) }
-}
-
-// The gcd of the runs of those stages, among the first `count`, that have this root.
-spec fn part_gcd(places: [Place], runs: [Int], root: Int, count: Int) -> Int {
-  if count <= 0 or count > places.size or count > runs.size { return 0 }
-  before = part_gcd(places, runs, root, count - 1)
-  if places[count - 1].root == root { euclid(before, runs[count - 1]) } else { before }
-}
-
-// Any two solutions are in proportion throughout a connected part.
-proof fn in_proportion(queues: [Queue], places: [Place], ours: [Int], theirs: [Int], stage: Stage) {
-  require ours.size == places.size, theirs.size == places.size, stage < places.size
-  require solves(queues, ours), solves(queues, theirs)
-  require every each_stage in 0..places.size { hangs_from_root(queues, places, each_stage) }
-  claim places[stage].root < places.size
-  claim ours[stage] * theirs[places[stage].root] == theirs[stage] * ours[places[stage].root]
-  decreases places[stage].depth
-
-  if places[stage].link is some(link) {
-    parent = link.across_from(stage)
-    root = places[stage].root
-    in_proportion(queues, places, ours, theirs, parent)
-    prove balances(link, ours) and balances(link, theirs)
-    rate = if stage == link.producer { link.produces } else { link.consumes }
-    prove rate * (ours[stage] * theirs[root]) == rate * (theirs[stage] * ours[root])
-  }
-}
-
-proof fn euclid_keeps_multiples(a: Int, b: Int, scale: Int, unit: Int) {
-  require a >= 0, b >= 0, scale >= 1, unit >= 1, a * scale % unit == 0, b * scale % unit == 0
-  claim euclid(a, b) >= 0 and euclid(a, b) * scale % unit == 0
-  decreases b
-
-  if b > 0 {
-    // The scaled remainder is a difference of two multiples of the unit.
-    prove a % b * scale == (a * scale / unit - a / b * (b * scale / unit)) * unit
-    euclid_keeps_multiples(b, a % b, scale, unit)
-  }
-}
-
-// Our runs at the root divide `theirs[root]` times each of our runs in its part, and so times their
-// gcd.
-proof fn gcd_is_in_proportion(
-  queues: [Queue],
-  places: [Place],
-  ours: [Int],
-  theirs: [Int],
-  root: Stage,
-  count: Int,
-) {
-  require ours.size == places.size,
-    theirs.size == places.size,
-    root < places.size,
-    0 <= count <= places.size
-  require solves(queues, ours), solves(queues, theirs)
-  require every stage in 0..places.size { hangs_from_root(queues, places, stage) }
-  claim part_gcd(places, ours, root, count) >= 0
-  claim part_gcd(places, ours, root, count) * theirs[root] % ours[root] == 0
-
-  if count > 0 {
-    last = count - 1
-    gcd_is_in_proportion(queues, places, ours, theirs, root, last)
-    if places[last].root == root {
-      in_proportion(queues, places, ours, theirs, last)
-      euclid_keeps_multiples(
-        part_gcd(places, ours, root, last),
-        ours[last],
-        theirs[root],
-        ours[root],
-      )
-    }
-  }
-}
-
-// A solution with no common factor in a connected part is the smallest there.
-proof fn coprime_is_smallest(
-  queues: [Queue],
-  places: [Place],
-  ours: [Int],
-  theirs: [Int],
-  stage: Stage,
-) {
-  require ours.size == places.size, theirs.size == places.size, stage < places.size
-  require solves(queues, ours), solves(queues, theirs)
-  require every each_stage in 0..places.size { hangs_from_root(queues, places, each_stage) }
-  require part_gcd(places, ours, places[stage].root, places.size) == 1
-  claim ours[stage] <= theirs[stage]
-
-  root = places[stage].root
-  in_proportion(queues, places, ours, theirs, stage)
-  gcd_is_in_proportion(queues, places, ours, theirs, root, places.size)
-  prove theirs[root] >= ours[root]
-}
-
+// Each fraction is in lowest terms, and a root's is 1.
 spec fn are_in_lowest_terms(fractions: [(Int, Int)], forest: Forest) -> Bool {
   forest.places.size == fractions.size and every stage, fraction in fractions {
-    are_coprime(fraction.0, fraction.1) and forest.places[stage].root < fractions.size
+    root = forest.places[stage].root
+    are_coprime(fraction.0, fraction.1)
+      and root < fractions.size
+      and forest.places[root].root == root
+      and fractions[root].0 == fractions[root].1
   }
 }
 
@@ -125,7 +32,7 @@ proof fn large_ratio_needs_too_many(
 
   ratio = ratios[stage]
   prove every counts: RunCounts {
-    if meaning.is_solution(pipeline, counts.runs) { has_too_many(counts.runs) }
+    if is_solution(pipeline, counts.runs) { has_too_many(counts.runs) }
   } by {
     root = forest.places[stage].root
     divisors.denominator_divides(
@@ -190,4 +97,63 @@ proof fn no_count_is_lower(
     prove whole * fractions[stage].1 <= counts.runs[root]
     prove whole * fractions[stage].0 * fractions[stage].1 <= counts.runs[stage] * fractions[stage].1
   }
+}
+
+// No runs that follow the fractions are lower than these, at any of the stages so far.
+spec fn is_below_every_count(runs: [Runs], fractions: [(Int, Int)], forest: Forest) -> Bool {
+  runs.size <= fractions.size and every counts: RunCounts {
+    if follows(fractions, forest, counts.runs) {
+      every stage, count in runs { count <= counts.runs[stage] }
+    }
+  }
+}
+
+// Runs that follow the same fractions as a solution are a solution too.
+proof fn following_solves(
+  pipeline: Pipeline,
+  fractions: [(Int, Int)],
+  forest: Forest,
+  runs: [Int],
+) {
+  require forest.spans(pipeline), follows(fractions, forest, runs)
+  require any counts: RunCounts {
+    is_solution(pipeline, counts.runs) and follows(fractions, forest, counts.runs)
+  }
+
+  claim is_solution(pipeline, runs)
+
+  prove every counts: RunCounts {
+    if is_solution(pipeline, counts.runs) and follows(fractions, forest, counts.runs) {
+      is_solution(pipeline, runs)
+    }
+  } by {
+    prove every queue in pipeline.queues { balances(queue, runs) } by {
+      balances_in_proportion(queue, fractions, forest, runs, counts.runs)
+    }
+  }
+}
+
+proof fn balances_in_proportion(
+  queue: Queue,
+  fractions: [(Int, Int)],
+  forest: Forest,
+  ours: [Int],
+  theirs: [Int],
+) {
+  require follows(fractions, forest, ours),
+    follows(fractions, forest, theirs),
+    balances(queue, theirs)
+  require forest.places[queue.producer].root == forest.places[queue.consumer].root
+  claim balances(queue, ours)
+
+  root = forest.places[queue.producer].root
+  prove every stage in [queue.producer, queue.consumer] {
+    ours[stage] * theirs[root] == theirs[stage] * ours[root]
+  } by {
+    prove ours[stage] * theirs[root] * fractions[stage].1
+      == theirs[stage] * ours[root] * fractions[stage].1
+  }
+
+  prove queue.produces * ours[queue.producer] * theirs[root]
+    == queue.consumes * ours[queue.consumer] * theirs[root]
 }
