@@ -66,6 +66,18 @@ pub spec fn never_overfills(queue: Queue, order: [Stage], size: Int) -> Bool {
   every at in 0..=order.size { level(queue, order[..at]) <= size }
 }
 
+// Every stage runs, none starves, and every queue ends with what it started with.
+pub spec fn is_schedule(pipeline: Pipeline, order: [Stage]) -> Bool {
+  (every stage in 0..pipeline.names.size { order.count_of(stage) >= 1 })
+    and every queue in pipeline.queues {
+      never_starves(queue, order) and level(queue, order) == queue.start
+    }
+}
+
+pub spec fn has_schedule(pipeline: Pipeline) -> Bool {
+  any order: Order { is_schedule(pipeline, order.stages) }
+}
+
 // The order, followed by `times` runs of the stage.
 pub spec fn then_run(order: [Stage], stage: Stage, times: Int) -> [Stage] {
   if times <= 0 { order } else { then_run(order, stage, times - 1) + [stage] }

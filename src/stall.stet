@@ -1,6 +1,7 @@
 // A loop of stages, each of which is waiting for items from the one before it.
-import ./meaning { Order, level, never_starves }
-import ./pipeline { Count, Queue, Stage }
+import ./meaning { Order, has_schedule, is_schedule, never_starves }
+import ./pipeline { Count, Pipeline, Queue, Stage }
+import ./repeats
 
 pub type Stall {
   pub readonly queues: List<Queue>,  // in the order that items flow
@@ -50,6 +51,20 @@ pub proof fn no_order_gets_further(stall: Stall, order: [Stage]) {
     // No producer has got further, so no queue has the items for its consumer to be the first.
     prove every queue in stall.queues {
       before.count_of(queue.producer) <= stall.done[queue.producer]
+    }
+  }
+}
+
+// Repeating a schedule would take every stage past the point where it's stuck.
+pub proof fn rules_out_a_schedule(stall: Stall, pipeline: Pipeline) {
+  require every queue in stall.queues { pipeline.queues.has(queue) }
+  claim not has_schedule(pipeline)
+
+  prove every order: Order { not is_schedule(pipeline, order.stages) } by {
+    if is_schedule(pipeline, order.stages) {
+      times = stall.done[stall.queues[0].consumer] + 1
+      repeats.schedule_repeats(pipeline, order.stages, times)
+      no_order_gets_further(stall, repeats.repeated(order.stages, times))
     }
   }
 }

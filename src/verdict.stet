@@ -1,6 +1,11 @@
 // Decides whether a pipeline has a schedule, before any of one is printed.
+part proofs/verdict
+
 import ./balance { Balanced, Runs }
-import ./meaning { Order, RunCounts, needs_too_many_runs, never_starves, rates_match, solves }
+import ./meaning {
+  Order, RunCounts, has_schedule, is_schedule, is_solution, needs_too_many_runs, never_starves,
+  rates_match, solves,
+}
 import ./pipeline { Pipeline }
 import ./rates { Mismatch }
 import ./schedule { Scheduler }
@@ -34,7 +39,11 @@ pub fn judge(pipeline: Pipeline) -> Verdict {
     }
   }
 
+  // Nobody is told to mend a pipeline that would have worked.
+  claim if result is :mismatched(_) | :stalled(_) { not has_schedule(pipeline) }
+
   balanced = balance.solve(pipeline) catch fault {
+    proof schedule_needs_matching_rates(pipeline)
     return match fault {
       Mismatch(found) => :mismatched(found)
       balance.TooManyRuns(_) => :too_many_runs
@@ -52,6 +61,7 @@ pub fn judge(pipeline: Pipeline) -> Verdict {
     stall.no_order_gets_further(found, order.stages)
   }
 
+  proof stall.rules_out_a_schedule(found, pipeline)
   :stalled(found)
 }
 
