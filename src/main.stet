@@ -38,14 +38,14 @@ fn main() -> u8 {
   options = cli.read<Options>("balance") catch e { return cli.report(e) }
   input = read_input(options.file) catch e { return complain(:bad_input, "{e}") }
   pipeline = parse.pipeline_from(input) catch e { return complain(:bad_input, e.message()) }
-  balanced = match verdict.judge(pipeline) {
-    :runnable(solution) => solution
+  runnable = match verdict.judge(pipeline) {
+    :runnable(found) => found
     :mismatched(found) => return complain(:mismatched, report.mismatch(pipeline, found))
     :stalled(found) => return complain(:stalled, report.stalled_loop(pipeline, found))
     :too_many_runs => return complain(:too_many_runs, report.too_many_runs)
   }
 
-  io.with_stdout(add => report.write_plan(balanced, add)) catch e {
+  io.with_stdout(add => report.write_plan(runnable, add)) catch e {
     return complain(:output_lost, "the output is incomplete: {e}")
   }
 

@@ -68,10 +68,34 @@ pub fn Pipeline.loop_groups(self) -> graph.Components {
   flow.strongly_connected_components()
 }
 
-// Returns the same stages, with only the queues that are part of a loop.
-pub fn Pipeline.only_loops(self) -> Pipeline {
-  claim every queue in result.queues { @queues.has(queue) }
+// No queue leads to a stage of a higher rank than its producer's.
+pub spec fn Pipeline.flows_down(self, ranks: [u32]) -> Bool {
+  ranks.size == @names.size
+    and every queue in @queues { ranks[queue.producer] >= ranks[queue.consumer] }
+}
 
-  groups = @loop_groups().labels
-  Pipeline(@names, @queues.filter(queue => groups[queue.producer] == groups[queue.consumer]))
+// Gives each stage a rank, which it shares only with the stages that it's on a loop with.
+pub fn Pipeline.ranks(self) -> List<u32> {
+  claim @flows_down(result)
+
+  // The library doesn't prove the order of its components.
+  ranks = @loop_groups().labels
+  if @queues.any(queue => ranks[queue.producer] < ranks[queue.consumer]) {
+    panic("a queue between two loop groups leads upstream")
+  }
+
+  ranks
+}
+
+// Returns the same stages, with only the queues that are part of a loop.
+pub fn Pipeline.only_loops(self, ranks: [u32]) -> Pipeline {
+  require ranks.size == @names.size
+
+  claim result.names == @names
+  claim every queue in result.queues { @queues.has(queue) }
+  claim every queue in @queues {
+    if ranks[queue.producer] == ranks[queue.consumer] { result.queues.has(queue) }
+  }
+
+  Pipeline(@names, @queues.filter(queue => ranks[queue.producer] == ranks[queue.consumer]))
 }

@@ -1,22 +1,30 @@
 // Puts the results into words.
 import unicode
 import ./balance { Balanced }
+import ./meaning { has_schedule }
 import ./pipeline { Pipeline, Queue }
 import ./progress { Progress }
 import ./rates { Mismatch }
 import ./ratio { Ratio }
 import ./schedule { Scheduler }
 import ./stall { Stall }
+import ./verdict { Runnable }
 
 pub const too_many_runs =
   "the rates match, but a stage would run 2^63 times or more in one schedule"
 
 // Writes each step as it's chosen. The sizes come last, since they're only known by then.
-pub fn write_plan<E>(take balanced: Balanced, add: fn([u8]) fails E) {
+pub fn write_plan<E>(take runnable: Runnable, add: fn([u8]) fails E) {
+  // No stall comes to light once printing has begun.
+  claim Scheduler.next never failed
+
+  balanced = runnable.into_balanced()
   add("{runs(balanced)}\nSchedule\n")
 
   var scheduler = Scheduler(balanced)
   loop {
+    invariant has_schedule(scheduler.progress.balanced.pipeline)
+
     next = scheduler.next() catch Stall(_) {
       panic("a stall wasn't found by the check of the loops")
     }

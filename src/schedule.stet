@@ -5,7 +5,7 @@
 // waits come round in a circle and one of them is for room, that queue is given more. If they're
 // all for input, the loop has stalled. This is Parks's method for process networks.
 import ./balance { Balanced }
-import ./meaning { level, then_run }
+import ./meaning { has_schedule, level, then_run }
 import ./pipeline { Queue, Stage }
 import ./progress { Progress }
 import ./stall { Stall }
@@ -42,6 +42,9 @@ pub fn Scheduler.next(edit self) -> Step? {
   claim if fails Stall { queues, .. } {
     every queue in queues { @progress.balanced.pipeline.queues.has(queue) }
   }
+
+  // It never gives up on a pipeline that has a schedule.
+  claim if has_schedule(@progress.balanced.pipeline) { succeeds }
 
   // The steps that are given out are exactly the runs that Progress's claims are about.
   claim if succeeds and result is some(step) {
@@ -177,13 +180,18 @@ fn Policy.runs_with_room(self, progress: Progress, stage: Stage) -> Int {
 // The waits from `first` on form a circle. Gives more room to the full queue among them that needs
 // the least, or fails with a Stall if there's none.
 fn Policy.break_circle(edit self, progress: Progress, first: Size) {
+  claim if fails { not has_schedule(progress.balanced.pipeline) }
+
   circle = copy @waits[first..]
   growths = List.filled_by(circle.size, at => {
     @growth(progress, circle[at], circle[(at + circle.size - 1) % circle.size])
   })
 
-  cheapest = growths.filter_map(growth => growth).min()
-    else fail Stall(circle.reversed().map(wait => queue_of(progress, wait)), progress.done)
+  cheapest = growths.filter_map(growth => growth).min() else {
+    found = Stall(circle.reversed().map(wait => queue_of(progress, wait)), progress.done)
+    proof stall.rules_out_a_schedule(found, progress.balanced.pipeline)
+    fail found
+  }
 
   at = growths.find(cheapest) else panic("the least growth is one of them")
   @room[circle[at].queue] += cheapest

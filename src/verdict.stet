@@ -2,6 +2,7 @@
 part proofs/verdict
 
 import ./balance { Balanced, Runs }
+import ./liveness
 import ./meaning {
   Order, RunCounts, has_schedule, is_schedule, is_solution, needs_too_many_runs, never_starves,
   rates_match, solves,
@@ -11,10 +12,18 @@ import ./rates { Mismatch }
 import ./schedule { Scheduler }
 import ./stall { Stall }
 
-pub type Verdict = runnable(Balanced) | mismatched(Mismatch) | stalled(Stall) | too_many_runs
+// A pipeline that can be scheduled. Only one of these can be printed.
+pub type Runnable { pub readonly balanced: Balanced }
+  claim has_schedule(@balanced.pipeline)
+
+pub fn Runnable.into_balanced(take self) -> Balanced { @balanced }
+
+pub type Verdict = runnable(Runnable) | mismatched(Mismatch) | stalled(Stall) | too_many_runs
 
 pub fn judge(pipeline: Pipeline) -> Verdict {
-  claim if result is :runnable(solution) { solution.pipeline == pipeline }
+  claim if result is :runnable(found) {
+    found.balanced.pipeline == pipeline and has_schedule(pipeline)
+  }
 
   // A mismatch is only reported if no numbers of runs, however large, balance the queues.
   claim if result is :mismatched(_) {
@@ -50,7 +59,7 @@ pub fn judge(pipeline: Pipeline) -> Verdict {
     }
   }
 
-  found = find_stall(pipeline) else return :runnable(balanced)
+  found = find_stall(balanced) else return :runnable(Runnable { balanced })
   prove every order: Order {
     if every queue in pipeline.queues { never_starves(queue, order.stages) } {
       every queue in found.queues {
@@ -67,18 +76,30 @@ pub fn judge(pipeline: Pipeline) -> Verdict {
 
 // Only a loop can stall, and one that gets through its own shortest schedule can repeat it forever.
 // That can be far shorter than the whole pipeline's.
-fn find_stall(pipeline: Pipeline) -> Stall? {
+fn find_stall(balanced: Balanced) -> Stall? {
   claim if result is some(found) {
-    every queue in found.queues { pipeline.queues.has(queue) }
+    every queue in found.queues { balanced.pipeline.queues.has(queue) }
   }
 
-  loops = balance.solve(pipeline.only_loops()) catch _ {
+  claim if result is none { has_schedule(balanced.pipeline) }
+  claim balance.solve never failed
+
+  ranks = balanced.pipeline.ranks()
+  only_loops = balanced.pipeline.only_loops(ranks)
+  spec whole = RunCounts { runs: balanced.runs }
+  prove is_solution(only_loops, whole.runs) and not meaning.has_too_many(whole.runs)
+  loops = balance.solve(only_loops) catch _ {
     panic("a part of a balanced pipeline couldn't be balanced")
   }
 
   var scheduler = Scheduler.with_any_room(loops)
   loop {
+    invariant scheduler.progress.balanced.pipeline == only_loops
+
     step = scheduler.next() catch found { return found }
-    if step is none { return none }
+    if step is none {
+      proof liveness.loops_decide(balanced, ranks, only_loops, scheduler.progress.order)
+      return none
+    }
   }
 }
