@@ -66,6 +66,11 @@ pub spec fn never_overfills(queue: Queue, order: [Stage], size: Int) -> Bool {
   every at in 0..=order.size { level(queue, order[..at]) <= size }
 }
 
+// At the start or after some run, the queue holds exactly `size`.
+pub spec fn reaches(queue: Queue, order: [Stage], size: Int) -> Bool {
+  any at in 0..=order.size { level(queue, order[..at]) == size }
+}
+
 // Every stage runs, none starves, and every queue ends with what it started with.
 pub spec fn is_schedule(pipeline: Pipeline, order: [Stage]) -> Bool {
   (every stage in 0..pipeline.names.size { order.count_of(stage) >= 1 })

@@ -3,7 +3,7 @@
 part proofs/progress
 
 import ./balance { Balanced }
-import ./meaning { level, never_overfills, never_starves, then_run }
+import ./meaning { level, never_overfills, never_starves, reaches, then_run }
 import ./pipeline { Count, Pipeline, Queue, Stage }
 
 pub type Progress {
@@ -20,6 +20,7 @@ pub type Progress {
   claim every index, queue in @balanced.pipeline.queues {
     never_overfills(queue, @order, @peaks[index])
   }
+  claim every index, queue in @balanced.pipeline.queues { reaches(queue, @order, @peaks[index]) }
 
 pub fn Progress.new(take balanced: Balanced) -> Progress {
   claim result.balanced == balanced and result.order.size == 0
@@ -70,13 +71,26 @@ pub fn Progress.run(edit self, stage: Stage, wanted: Int) -> Int {
     runs_fit(queue, old @order, stage, times, @peaks[index])
   }
 
+  prove every index, queue in @balanced.pipeline.queues {
+    reaches(queue, @order, @peaks[index])
+  } by {
+    prove @peaks[index] == (old @peaks)[index] or @peaks[index] == level(queue, @order)
+    runs_reach(queue, old @order, stage, times, @peaks[index])
+  }
+
   times
 }
 
 // Brings the peaks of the stage's queues up to date.
 fn raise_peaks(edit peaks: List<i128>, pipeline: Pipeline, done: [Count], stage: Stage) {
+  require peaks.size == pipeline.queues.size, done.size == pipeline.names.size
+
   claim peaks.size == (old peaks).size
   claim every index, peak in old peaks { peaks[index] >= peak }
+  claim every index, peak in old peaks {
+    peaks[index] == peak or peaks[index] == pipeline.queues[index].held_after(done)
+  }
+
   claim every index in pipeline.queues_at[stage] {
     peaks[index] >= pipeline.queues[index].held_after(done)
   }

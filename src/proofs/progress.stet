@@ -50,6 +50,16 @@ proof fn runs_fit(queue: Queue, order: [Stage], stage: Stage, times: Int, size: 
   }
 }
 
+proof fn runs_reach(queue: Queue, order: [Stage], stage: Stage, times: Int, size: Int) {
+  require times >= 0
+  require reaches(queue, order, size) or level(queue, then_run(order, stage, times)) == size
+  claim reaches(queue, then_run(order, stage, times), size)
+
+  longer = then_run(order, stage, times)
+  prove longer[..longer.size] == longer
+  if times > 0 and reaches(queue, order, size) { runs_reach(queue, order, stage, times - 1, size) }
+}
+
 proof fn never_negative(queue: Queue, order: [Stage]) {
   require never_starves(queue, order)
   claim level(queue, order) >= 0
