@@ -21,6 +21,7 @@ table Exit      | code: u8 {
   stalled       | 4
   too_many_runs | 5
   output_lost   | 101
+  reader_left   | 141  // as a shell reports a program that a closed pipe ended
 }
 
 fn complain(exit: Exit, message: Str) -> u8 {
@@ -45,7 +46,8 @@ fn main() -> u8 {
     :too_many_runs => return complain(:too_many_runs, report.too_many_runs)
   }
 
-  io.with_stdout(add => report.write_plan(runnable, add)) catch e {
+  report.write_plan(runnable) catch e {
+    if e.reason is :closed { return Exit.reader_left.code }
     return complain(:output_lost, "the output is incomplete: {e}")
   }
 

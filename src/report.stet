@@ -1,52 +1,107 @@
 // Puts the results into words.
+import io
 import unicode
 import ./balance { Balanced }
-import ./meaning { has_schedule }
 import ./pipeline { Pipeline, Queue }
+import ./printout { Page, Plan, line_of, lines_of, order_of }
 import ./progress { Progress }
 import ./rates { Mismatch }
 import ./ratio { Ratio }
-import ./schedule { Scheduler }
+import ./schedule { Scheduler, Step }
 import ./stall { Stall }
 import ./verdict { Runnable }
 
 pub const too_many_runs =
   "the rates match, but a stage would run 2^63 times or more in one schedule"
 
-// Writes each step as it's chosen. The sizes come last, since they're only known by then.
-pub fn write_plan<E>(take runnable: Runnable, add: fn([u8]) fails E) {
+// Steps are gathered into writes of about this many bytes.
+const write_size = 1 << 16
+
+// Prints the steps as they're chosen. The sizes come last, since they're only known by then.
+// It keeps its own buffer, because a proof can't follow a loop inside `io.with_stdout`.
+pub fn write_plan(take runnable: Runnable) {
+  claim if succeeds {
+    io.printed() is some(output) and printout.is_right(output, old runnable.balanced.pipeline)
+  }
+
   // No stall comes to light once printing has begun.
   claim Scheduler.next never failed
 
   balanced = runnable.into_balanced()
-  add("{runs(balanced)}\nSchedule\n")
+  spec solution = balanced
+  runs_table = runs(balanced)
+  io.write_stdout("{runs_table}\nSchedule\n")
 
-  var scheduler = Scheduler(balanced)
+  var scheduler = Scheduler(balanced), unwritten = ""
+  spec var steps = List<Step>()
   loop {
-    invariant has_schedule(scheduler.progress.balanced.pipeline)
+    invariant scheduler.progress.balanced == solution
+    invariant scheduler.progress.order == order_of(steps)
+    invariant every step in steps {
+      step.stage < solution.pipeline.names.size and step.times >= 1
+    }
+
+    invariant io.printed() is some(output)
+      and output + unwritten.bytes
+        == runs_table.bytes + "\nSchedule\n".bytes + lines_of(steps, solution.pipeline)
 
     next = scheduler.next() catch Stall(_) {
       panic("a stall wasn't found by the check of the loops")
     }
 
     step = next else break
-    name = scheduler.progress.balanced.pipeline.names[step.stage]
-    add(if step.times == 1 { "  {name}\n" } else { "  {name} x{step.times}\n" })
+    unwritten.add(step_line(scheduler.progress.balanced.pipeline, step))
+    spec steps = steps + [step]
+    if unwritten.size >= write_size {
+      io.write_stdout(unwritten)
+      unwritten.clear()
+    }
   }
 
-  add("\n{sizes(scheduler.progress)}")
+  sizes_table = sizes(scheduler.progress)
+  io.write_stdout("{unwritten}\n{sizes_table}")
+
+  spec plan = Plan { runs: solution.runs, steps, sizes: scheduler.progress.peaks }
+  spec page = Page { plan, runs_table: runs_table.bytes, sizes_table: sizes_table.bytes }
+  prove plan.is_sound(solution.pipeline)
+  prove page.is_laid_out(solution.pipeline)
+  prove io.printed() == page.text(solution.pipeline)
+}
+
+fn step_line(pipeline: Pipeline, step: Step) -> Text {
+  claim step.stage < pipeline.names.size and result.bytes == line_of(step, pipeline)
+
+  name = pipeline.names[step.stage]
+  if step.times == 1 { "  {name}\n" } else { "  {name} x{step.times}\n" }
 }
 
 fn runs(balanced: Balanced) -> Text {
+  claim printout.shows_runs(result.bytes, balanced.pipeline, balanced.runs)
+
   var rows: List<List<Text>> = [["Stage", "Runs"]]
-  for stage, name in balanced.pipeline.names { rows.push([name, "{balanced.runs[stage]}"]) }
+  for stage, name in balanced.pipeline.names {
+    invariant rows.size == stage + 1 and rows[0] == ["Stage", "Runs"]
+    invariant every at in 0..stage {
+      printout.is_runs_row(rows[at + 1], balanced.pipeline.names[at], balanced.runs[at])
+    }
+
+    rows.push([name, "{balanced.runs[stage]}"])
+  }
+
   unicode.format_table(rows, [:left, :right])
 }
 
 fn sizes(progress: Progress) -> Text {
+  claim printout.shows_sizes(result.bytes, progress.balanced.pipeline, progress.peaks)
+
   pipeline = progress.balanced.pipeline
   var rows: List<List<Text>> = [["Queue", "Line", "Start", "Size"]]
   for index, queue in pipeline.queues {
+    invariant rows.size == index + 1 and rows[0] == ["Queue", "Line", "Start", "Size"]
+    invariant every at in 0..index {
+      printout.is_sizes_row(rows[at + 1], pipeline, at, progress.peaks[at])
+    }
+
     ends = "{pipeline.names[queue.producer]} -> {pipeline.names[queue.consumer]}"
     rows.push([ends, "{queue.line}", "{queue.start}", "{progress.peaks[index]}"])
   }

@@ -56,6 +56,10 @@ expect_same "$(awk '
   END { print starved + 0, held, peak, size }
 ' out)" '0 0 2000035 2000035'
 
+# Nothing is lost or repeated where one write ends and the next begins.
+expect_same "$(awk '/^  / { runs[$1] += NF == 2 ? substr($2, 2) : 1 } END { print runs["a"], runs["b"] }' out)" \
+  '1000033 1000003'
+
 # A schedule that could never be held in memory starts to print at once.
 echo 'a 1000000000000000003 -> 1000000000000000009 b' > in
 expect_same "$("$PROGRAM" in | head -n 7 | tail -n 2 | tr -d '\n')" '  a x2  b'
