@@ -1,6 +1,9 @@
 import cli
 import io
+import ./meaning { has_schedule, needs_too_many_runs, rates_match }
 import ./parse
+import ./pipeline { Pipeline }
+import ./printout
 import ./report
 import ./verdict
 
@@ -35,7 +38,35 @@ fn read_input(file: cli.FileOrDash?) -> List<u8> {
   input.strip_prefix(byte_order_mark) else input
 }
 
+// The exit code tells the truth about the pipeline, and standard output has the plan or nothing.
+// The numbers are README.md's, so that a slip in the table above can't change them.
+spec fn is_answer(pipeline: Pipeline, code: u8) -> Bool {
+  match code {
+    0 => io.printed() is some(output) and printout.is_right(output, pipeline)
+    3 => printed_nothing() and not rates_match(pipeline)
+    4 => printed_nothing() and rates_match(pipeline) and not has_schedule(pipeline)
+    5 => printed_nothing() and rates_match(pipeline) and needs_too_many_runs(pipeline)
+    101 | 141 => has_schedule(pipeline) and io.write_stdout failed _
+    else => false
+  }
+}
+
+spec fn printed_nothing() -> Bool { io.printed() is some(output) and output.is_empty() }
+
 fn main() -> u8 {
+  // Unless the command line is refused or asks for help, the input is answered or refused.
+  claim cli.report called
+    or (result == 2 and printed_nothing() and (read_input failed _ or parse.pipeline_from failed _))
+    or any parse.pipeline_from(_) returned pipeline { is_answer(pipeline, result) }
+  claim before cli.report(_) { read_input never called }
+  claim parse.pipeline_from.calls.size <= 1
+  claim before parse.pipeline_from(text) {
+    any read_input(_) returned input { text == input }
+  }
+
+  claim never uses files except [read_input]
+  claim never uses programs
+
   options = cli.read<Options>("balance") catch e { return cli.report(e) }
   input = read_input(options.file) catch e { return complain(:bad_input, "{e}") }
   pipeline = parse.pipeline_from(input) catch e { return complain(:bad_input, e.message()) }
