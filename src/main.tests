@@ -198,3 +198,35 @@ test "with one route between any two stages, no queue could be smaller" (seed: u
     }
   })
 }
+
+// Returns queues among many stages, whose rates match. Most lead to a later stage, and the rest
+// start with enough items that they only sometimes stall.
+fn tangle(edit rng: random.Rng, runs: [Int]) -> List<Edge> {
+  var edges = List<Edge>()
+  for _ in 0..2 * runs.size {
+    (a, b) = (rng.below(runs.size), rng.below(runs.size))
+    is_feedback = a == b or rng.below(5) == 0
+    (from, to) = if is_feedback { (max(a, b), min(a, b)) } else { (min(a, b), max(a, b)) }
+    var edge = matching_edge(edit rng, runs, from, to)
+    if is_feedback { edge.start += edge.takes * rng.below(2 * runs[to] + 1) }
+    edges.push(edge)
+  }
+
+  edges
+}
+
+test "a tangle of 20 stages gets its whole schedule, if it has one" (seed: u64) with scenarios {
+  var rng = random.new(seed)
+  runs = List.filled_by(20, _ => 1 + rng.below(12))
+  edges = tangle(edit rng, runs)
+  with_tool(() => {
+    outcome = run_command("", input: model.input_for(edges))
+    if model.can_finish(edges, runs) {
+      expect outcome.exit_code == 0 and outcome.stderr == ""
+      model.expect_sound(edges, model.read_output(outcome.stdout, runs.size))
+    } else {
+      expect outcome.exit_code == 4 and outcome.stdout == ""
+      expect not model.can_finish(blamed(edges, outcome.stderr), runs)
+    }
+  })
+}

@@ -66,6 +66,7 @@ pub fn read_output(output: Str, stages: Int) -> Printed {
   for row in rows(sections[0]) { printed.runs[number(row[0][1..])] = number(row[1]) }
   for row in rows(sections[1]) {
     times = if row.size == 1 { 1 } else { number(row[1][1..]) }
+    expect times <= 1000  // With damaged input, listing each run could take gigabytes.
     printed.order.grow_by(times, number(row[0][1..]))
   }
 

@@ -41,3 +41,9 @@ test "damaged input is read or refused, without a panic" (position: u8, byte: u8
   input[Int(position) % input.size] = byte
   _ = pipeline_from(input) catch _ {}
 }
+
+test "names that differ only in case or punctuation are different stages" {
+  pipeline = pipeline_from("map 1 -> 1 Map\nmap.2 1 -> 1 map-2\nmap_2 1 -> 1 map")
+  expect pipeline.names == ["map", "Map", "map.2", "map-2", "map_2"]
+  expect pipeline.queues.map(queue => (queue.producer, queue.consumer)) == [(0, 1), (2, 3), (4, 0)]
+}

@@ -1,3 +1,4 @@
+import random
 import ./balance
 import ./parse
 
@@ -35,4 +36,27 @@ test "a loop runs with just enough starting items, and stalls with one fewer" {
   expect plan("a 2 -> 3 b\nb 3 -> 2 a start 4") == ("2a b a b", [4, 4])
   expect plan("a 2 -> 3 b\nb 3 -> 2 a start 3") fails Stall { done: [1, 0], .. }
   expect plan("a 2 -> 2 a start 1") fails Stall { done: [0], .. }
+}
+
+const extremes = [1, 2, 3, 1 << 31, 1 << 62, 3 << 61, Int.max_value() - 1, Int.max_value()]
+
+// The policy's sums aren't proved to fit, and an overflow would come partway through the output.
+test "the largest runs, rates and starting items don't stop a schedule" (seed: u64) {
+  var rng = random.new(seed), text = ""
+  runs = List.filled_by(5, _ => extremes[rng.below(extremes.size)])
+  for _ in 0..=rng.below(8) {
+    from = rng.below(4)
+    to = from + 1 + rng.below(4 - from)
+    unit = runs[from].gcd(runs[to])
+    scale = if rng.below(2) == 0 { 1 } else { Int.max_value() / (max(runs[from], runs[to]) / unit) }
+    start = if rng.below(2) == 0 { 0 } else { extremes[rng.below(extremes.size)] }
+    text.add(
+      "s{from} {runs[to] / unit * scale} -> {runs[from] / unit * scale} s{to} start {start}\n"
+    )
+  }
+
+  var scheduler = Scheduler(balance.solve(parse.pipeline_from(text)))
+  for _ in 0..100 {
+    expect scheduler.next() is not none or scheduler.progress.is_finished()
+  }
 }

@@ -31,3 +31,9 @@ test "loops are judged without running the whole schedule" {
   expect stalled_lines("{busy}d 1 -> 1 c") == [4, 5]
   expect verdict_on("{busy}d 1 -> 1 c start 1") is :runnable(_)
 }
+
+test "too many runs come before a stall, and only from 2^63 on" {
+  stuck = "x 1 -> 1 x\n"
+  expect verdict_on("{stuck}a {1 << 62} -> 1 b\nb 2 -> 1 c") is :too_many_runs
+  expect verdict_on("{stuck}a {Int.max_value() / 7} -> 1 b\nb 7 -> 1 c") is :stalled(_)
+}
