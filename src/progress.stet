@@ -66,14 +66,15 @@ pub fn Progress.run(edit self, stage: Stage, wanted: Int) -> Int {
   prove every index, queue in @balanced.pipeline.queues {
     never_overfills(queue, @order, @peaks[index])
   } by {
-    prove (old @order)[..(old @order).size] == old @order
-    prove level(queue, @order) <= @peaks[index]
+    level_is_held(queue, @order, @done)
+    prove if queue.touches(stage) { queue.held_after(@done) <= @peaks[index] }
     runs_fit(queue, old @order, stage, times, @peaks[index])
   }
 
   prove every index, queue in @balanced.pipeline.queues {
     reaches(queue, @order, @peaks[index])
   } by {
+    level_is_held(queue, @order, @done)
     prove @peaks[index] == (old @peaks)[index] or @peaks[index] == level(queue, @order)
     runs_reach(queue, old @order, stage, times, @peaks[index])
   }

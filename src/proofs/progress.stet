@@ -24,6 +24,12 @@ proof fn level_after(queue: Queue, order: [Stage], stage: Stage, times: Int) {
   counts_after(order, stage, times, queue.consumer)  // The level depends on both ends' counts.
 }
 
+proof fn level_is_held(queue: Queue, order: [Stage], done: [Count]) {
+  require queue.producer < done.size, queue.consumer < done.size
+  require every stage, runs in done { runs == order.count_of(stage) }
+  claim level(queue, order) == queue.held_after(done)
+}
+
 proof fn runs_are_fed(queue: Queue, order: [Stage], stage: Stage, times: Int) {
   require times >= 0, never_starves(queue, order)
   require has_input(queue, level(queue, order), stage, times)
@@ -40,8 +46,10 @@ proof fn runs_are_fed(queue: Queue, order: [Stage], stage: Stage, times: Int) {
 // last.
 proof fn runs_fit(queue: Queue, order: [Stage], stage: Stage, times: Int, size: Int) {
   require times >= 0, never_overfills(queue, order, size)
-  require level(queue, then_run(order, stage, times)) <= size
+  require if queue.touches(stage) { level(queue, then_run(order, stage, times)) <= size }
   claim never_overfills(queue, then_run(order, stage, times), size)
+
+  prove order[..order.size] == order and level(queue, order) <= size
 
   if times > 0 {
     level_after(queue, order, stage, times)
