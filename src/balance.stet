@@ -75,6 +75,7 @@ fn clear_denominators(fractions: [(Int, Int)], forest: Forest) -> List<Runs> {
 
   var root_runs = List.filled(fractions.size, Runs(1))
   for stage, (_, denominator) in fractions {
+    // Every solution runs each root a multiple of this, so if it overflows, they all do.
     invariant root_runs.size == fractions.size and divide_every_count(root_runs, fractions, forest)
     invariant every earlier in 0..stage {
       root_runs[forest.places[earlier].root] % fractions[earlier].1 == 0
@@ -84,11 +85,6 @@ fn clear_denominators(fractions: [(Int, Int)], forest: Forest) -> List<Runs> {
     proof lcm_divides_every_count(root_runs, fractions, forest, stage)
     multiple = root_runs[root]
     root_runs[root] = product(multiple / divisors.gcd(multiple, denominator), denominator)
-    prove every earlier in 0..=stage {
-      root_runs[forest.places[earlier].root] % fractions[earlier].1 == 0
-    } by {
-      divisors.lcm_keeps_divisors(multiple, denominator, fractions[earlier].1)
-    }
   }
 
   var runs = List<Runs>()

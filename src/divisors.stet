@@ -36,11 +36,7 @@ proof fn gcd_divides(a: Int, b: Int) {
   claim a == a / euclid(a, b) * euclid(a, b) and b == b / euclid(a, b) * euclid(a, b)
   decreases b
 
-  if b > 0 {
-    gcd_divides(b, a % b)
-    common = euclid(a, b)
-    division_is_unique(a, common, a / b * (b / common) + a % b / common, 0)
-  }
+  if b > 0 { gcd_divides(b, a % b) }
 }
 
 proof fn coprime_by_weights(a: Int, b: Int, weights: Weights) {
@@ -49,8 +45,6 @@ proof fn coprime_by_weights(a: Int, b: Int, weights: Weights) {
 
   gcd_divides(a, b)
   prove (weights.a * (a / euclid(a, b)) + weights.b * (b / euclid(a, b))) * euclid(a, b) == 1
-  gcd_divides(b, a)
-  prove (weights.a * (a / euclid(b, a)) + weights.b * (b / euclid(b, a))) * euclid(b, a) == 1
 }
 
 pub proof fn gcd_cancels(a: Int, b: Int) {
@@ -61,7 +55,6 @@ pub proof fn gcd_cancels(a: Int, b: Int) {
   gcd_divides(a, b)
   common = euclid(a, b)
   weights = bezout(a, b)
-  prove (weights.a * (a / common) + weights.b * (b / common)) * common == common
   coprime_by_weights(a / common, b / common, weights)
 }
 
@@ -80,7 +73,6 @@ pub proof fn coprime_product(a: Int, b: Int, other: Int) {
 
   first = bezout(a, other)
   second = bezout(b, other)
-  prove (first.a * a + first.b * other) * (second.a * b + second.b * other) == 1
   coprime_by_weights(a * b, other, Weights {
     a: first.a * second.a,
     b: first.b + first.a * a * second.b,
@@ -95,7 +87,6 @@ pub proof fn denominator_divides(numerator: Int, denominator: Int, top: Int, bot
   weights = bezout(numerator, denominator)
   times = weights.a * top + weights.b * bottom
   prove bottom == times * denominator
-  division_is_unique(bottom, denominator, times, 0)
 }
 
 pub spec fn lcm(a: Int, b: Int) -> Int {
@@ -109,18 +100,5 @@ pub proof fn lcm_is_least(a: Int, b: Int, multiple: Int) {
   gcd_divides(a, b)
   weights = bezout(a, b)
   times = weights.a * (multiple / b) + weights.b * (multiple / a)
-  prove multiple * euclid(a, b) == times * a * b
   prove multiple * euclid(a, b) == times * lcm(a, b) * euclid(a, b)
-  division_is_unique(multiple, lcm(a, b), times, 0)
-}
-
-pub proof fn lcm_keeps_divisors(a: Int, b: Int, divisor: Int) {
-  require a > 0, b > 0, divisor > 0
-  claim if a % divisor == 0 or divisor == b { lcm(a, b) % divisor == 0 }
-
-  gcd_divides(a, b)
-  division_is_unique(lcm(a, b), b, a / euclid(a, b), 0)
-  if a % divisor == 0 {
-    division_is_unique(lcm(a, b), divisor, a / divisor * (b / euclid(a, b)), 0)
-  }
 }

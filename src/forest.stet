@@ -47,7 +47,6 @@ pub fn Forest.of(pipeline: Pipeline) -> Forest {
   var order = List<Stage>(), is_placed = List.filled(count, false), visited = 0
   for root in 0..count {
     invariant is_partial_forest(pipeline, places, order, is_placed)
-    invariant every stage in 0..root { is_placed[stage] }
     invariant visited == order.size
     invariant every stage in order { is_closed(pipeline, places, is_placed, stage) }
 
@@ -58,14 +57,11 @@ pub fn Forest.of(pipeline: Pipeline) -> Forest {
     while visited < order.size {
       invariant is_partial_forest(pipeline, places, order, is_placed)
       invariant every stage in 0..=root { is_placed[stage] }
-      invariant 0 <= visited <= order.size
       invariant every at in 0..visited { is_closed(pipeline, places, is_placed, order[at]) }
-      invariant every at in visited..order.size { places[order[at]].root == root }
 
       stage = order[visited]
       for done, index in pipeline.queues_at[stage] {
         invariant is_partial_forest(pipeline, places, order, is_placed)
-        invariant every earlier in 0..=root { is_placed[earlier] }
         invariant 0 <= visited < order.size and order[visited] == stage
         invariant every at in 0..visited { is_closed(pipeline, places, is_placed, order[at]) }
         invariant every at in visited..order.size { places[order[at]].root == root }

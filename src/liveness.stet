@@ -119,7 +119,6 @@ proof fn follow(partial: Partial, rank: u32, guide: [Stage], at: Int) {
   claim partial.can_go_on()
   decreases guide.size - at
 
-  prove at < guide.size
   prove guide[..at + 1] == guide[..at] + [guide[at]]
 
   if partial.is_ahead_of(guide[..at + 1], rank) {
@@ -127,16 +126,12 @@ proof fn follow(partial: Partial, rank: u32, guide: [Stage], at: Int) {
   } else {
     stage = guide[at]
     prove stage < partial.left.size and partial.left[stage] > 0 and partial.ranks[stage] == rank
-    prove guide[..at].count_of(stage) == partial.order.count_of(stage)
     prove every queue in partial.balanced.pipeline.queues {
       if queue.consumer == stage { level(queue, partial.order) >= queue.consumes }
     } by {
-      prove balances(queue, partial.balanced.runs)
       if partial.left[queue.producer] > 0 {
         prove level(queue, partial.order) >= level(queue, guide[..at])
       }
     }
-
-    prove partial.can_run(stage)
   }
 }

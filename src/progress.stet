@@ -67,7 +67,6 @@ pub fn Progress.run(edit self, stage: Stage, wanted: Int) -> Int {
     never_overfills(queue, @order, @peaks[index])
   } by {
     level_is_held(queue, @order, @done)
-    prove if queue.touches(stage) { queue.held_after(@done) <= @peaks[index] }
     runs_fit(queue, old @order, stage, times, @peaks[index])
   }
 

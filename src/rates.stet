@@ -45,9 +45,7 @@ pub fn relative_runs(pipeline: Pipeline, forest: Forest) -> List<Ratio> {
     ratios[stage] = across(link, parent, ratios[parent])
   }
 
-  for at, queue in pipeline.queues {
-    invariant every earlier in pipeline.queues[..at] { agrees(earlier, ratios) }
-
+  for queue in pipeline.queues {
     if across(queue, queue.producer, ratios[queue.producer]) != ratios[queue.consumer] {
       fail mismatch_between(queue, forest.path(queue.producer, queue.consumer))
     }

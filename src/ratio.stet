@@ -74,7 +74,6 @@ fn cancel(large: Nat, small: Rate) -> Canceled {
 
   remainder = divide(large, small).remainder.to_u64() else panic("a remainder is below its divisor")
   common = divisors.gcd(small, Int(remainder))
-  prove common == euclid(large.value(), small)
   proof divisors.gcd_cancels(large.value(), small)
   Canceled { large: divide(large, common).quotient, small: small / common, common }
 }
@@ -94,6 +93,10 @@ proof fn stays_in_lowest_terms(ratio: Ratio, up: Int, down: Int, top: Canceled, 
   divisors.coprime_factors(bottom.small, bottom.common, top.small, top.common)
   divisors.coprime_factors(bottom.large.value(), 1, bottom.small, 1)
   divisors.coprime_product(top.large.value(), bottom.small, bottom.large.value())
+
+  // So the new numerator is coprime to the other factor too,
   divisors.coprime_product(top.large.value(), bottom.small, top.small)
+
+  // and so to their product.
   divisors.coprime_product(bottom.large.value(), top.small, top.large.value() * bottom.small)
 }

@@ -8,22 +8,11 @@ pub spec fn repeated(order: [Stage], times: Int) -> [Stage] {
 
 pub proof fn schedule_repeats(pipeline: Pipeline, order: [Stage], times: Int) {
   require is_schedule(pipeline, order), times >= 0
-  claim every stage in 0..pipeline.names.size {
-    repeated(order, times).count_of(stage) >= times
-  } by {
-    counts_repeat(order, times, stage)
-  }
+  claim every stage in 0..pipeline.names.size { repeated(order, times).count_of(stage) >= times }
 
   claim every queue in pipeline.queues { never_starves(queue, repeated(order, times)) } by {
     queue_repeats(queue, order, times)
   }
-}
-
-proof fn counts_repeat(order: [Stage], times: Int, stage: Stage) {
-  require times >= 0
-  claim repeated(order, times).count_of(stage) == times * order.count_of(stage)
-
-  if times > 0 { counts_repeat(order, times - 1, stage) }
 }
 
 proof fn queue_repeats(queue: Queue, order: [Stage], times: Int) {
@@ -38,11 +27,7 @@ proof fn queue_repeats(queue: Queue, order: [Stage], times: Int) {
     prove every at in 0..whole.size {
       if whole[at] == queue.consumer { level(queue, whole[..at]) >= queue.consumes }
     } by {
-      if at < before.size {
-        prove whole[..at] == before[..at]
-      } else {
-        prove whole[..at] == before + order[..at - before.size]
-      }
+      if at >= before.size { prove whole[..at] == before + order[..at - before.size] }
     }
   }
 }

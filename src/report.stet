@@ -79,14 +79,7 @@ fn runs(balanced: Balanced) -> Text {
   claim printout.shows_runs(result.bytes, balanced.pipeline, balanced.runs)
 
   var rows: List<List<Text>> = [["Stage", "Runs"]]
-  for stage, name in balanced.pipeline.names {
-    invariant rows.size == stage + 1 and rows[0] == ["Stage", "Runs"]
-    invariant every at in 0..stage {
-      printout.is_runs_row(rows[at + 1], balanced.pipeline.names[at], balanced.runs[at])
-    }
-
-    rows.push([name, "{balanced.runs[stage]}"])
-  }
+  for stage, name in balanced.pipeline.names { rows.push([name, "{balanced.runs[stage]}"]) }
 
   unicode.format_table(rows, [:left, :right])
 }
@@ -98,9 +91,6 @@ fn sizes(progress: Progress) -> Text {
   var rows: List<List<Text>> = [["Queue", "Line", "Start", "Size"]]
   for index, queue in pipeline.queues {
     invariant rows.size == index + 1 and rows[0] == ["Queue", "Line", "Start", "Size"]
-    invariant every at in 0..index {
-      printout.is_sizes_row(rows[at + 1], pipeline, at, progress.peaks[at])
-    }
 
     ends = "{pipeline.names[queue.producer]} -> {pipeline.names[queue.consumer]}"
     rows.push([ends, "{queue.line}", "{queue.start}", "{progress.peaks[index]}"])

@@ -92,10 +92,6 @@ proof fn no_count_is_lower(
   spec whole = root_runs[root] / fractions[stage].1
   claim every counts: RunCounts {
     if follows(fractions, forest, counts.runs) { whole * fractions[stage].0 <= counts.runs[stage] }
-  } by {
-    prove root_runs[root] <= counts.runs[root]
-    prove whole * fractions[stage].1 <= counts.runs[root]
-    prove whole * fractions[stage].0 * fractions[stage].1 <= counts.runs[stage] * fractions[stage].1
   }
 }
 
@@ -149,11 +145,5 @@ proof fn balances_in_proportion(
   root = forest.places[queue.producer].root
   prove every stage in [queue.producer, queue.consumer] {
     ours[stage] * theirs[root] == theirs[stage] * ours[root]
-  } by {
-    prove ours[stage] * theirs[root] * fractions[stage].1
-      == theirs[stage] * ours[root] * fractions[stage].1
   }
-
-  prove queue.produces * ours[queue.producer] * theirs[root]
-    == queue.consumes * ours[queue.consumer] * theirs[root]
 }

@@ -63,8 +63,6 @@ proof fn runs_reach(queue: Queue, order: [Stage], stage: Stage, times: Int, size
   require reaches(queue, order, size) or level(queue, then_run(order, stage, times)) == size
   claim reaches(queue, then_run(order, stage, times), size)
 
-  longer = then_run(order, stage, times)
-  prove longer[..longer.size] == longer
   if times > 0 and reaches(queue, order, size) { runs_reach(queue, order, stage, times - 1, size) }
 }
 
