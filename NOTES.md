@@ -13,7 +13,9 @@
 4. Every stage runs at least once, and no more often than the rates call for.
 5. Rates are only called mismatched if no numbers of runs could balance them.
 6. A loop is only called stalled if the rates balance, and no order of runs could keep it going.
-7. A pipeline that has a schedule gets one.
+7. A pipeline that has a schedule gets one, unless its runs are too many.
+8. Runs are only called too many if the rates balance, and every solution runs some stage 2^63 times or more.
+9. A fault is found before anything is printed.
 
 ## Other rules
 - The words of a line are separated by spaces or tabs. A stage's name starts with a letter, and has only ASCII letters, digits, `_`, `-` and `.`. Case matters.

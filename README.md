@@ -52,21 +52,42 @@ A fault goes to standard error, and nothing goes to standard output.
 | 4 | A loop stalls. The rates match, and it needs more starting items. |
 | 5 | The rates match, but a stage would run 2^63 times or more in one schedule. |
 | 101 | The output couldn't be written, or one of the program's own checks failed. |
+| 141 | The reader of the output left early, as `head` does. Nothing is reported. |
 
 ## What's proved
-For every pipeline, as it stands once it has been read:
-- No stage of a schedule runs without enough input, and no queue holds more than its size, after any single run.
+These hold for every pipeline, as it stands once it has been read. The claims on `main` and `judge` state them, in the terms of src/meaning.stet and src/printout.stet.
 
-The next four are checked on every call, and it's proved that passing the check means what's said here. A failed check would be a bug, and stops the program with 101.
+When the command answers a pipeline with exit code 0, it has printed the runs, the steps and the sizes, and nothing else, and:
 - The numbers of runs balance every queue. Each is at least 1, and no solution runs any stage less often.
-- When a schedule ends, each stage has had its runs, and every queue holds exactly what it started with.
-- Rates are only called mismatched if no numbers of runs, however large, balance them.
-- A loop is only called stalled if the rates balance, and no order of runs could take its stages further than the report says.
+- Following the printed steps runs each stage that often, and leaves every queue with exactly what it started with.
+- No stage runs without enough input.
+- No queue holds more than its printed size, after any single run, and each one does reach its size.
+
+A fault prints nothing to standard output, and its exit code is true:
+- 3: no numbers of runs, however large, balance the rates.
+- 4: the rates balance, but no order of runs is a schedule. No order takes the loop's stages further than the runs that were found for the report.
+- 5: the rates balance, but every solution runs some stage 2^63 times or more.
+
+Printing only begins for a pipeline that has a schedule, and no stall can turn up after that. The only other codes that `main` returns for a pipeline are 101 and 141, after a write has failed.
+
+### Where the proofs stop
+- They're about a command that ends without a panic. They don't say that it always does, or cover output that was cut short.
+- They reach the text of each step and of each cell in the two tables. A library lines the cells up, and that's only tested.
+- They assume the claims of Stet's own libraries.
+
+## What's checked on every call
+Some of the proofs rely on these checks. One that failed would be a bug, and would stop the program with 101.
+- The two routes of a reported mismatch join up, and disagree.
+- Each stage of a reported stall lacks input from the one before it.
+- The graph library put the loops in order from upstream to downstream.
+- Each step runs a stage, and the schedule ends only when every stage has had its runs. Only these checks, and the stall's, could fail after printing has begun.
 
 ## What's only tested
-- Reading the input, and putting the results into text.
+- Reading the input, and the wording and numbers of a fault's report.
 - That the queues named in a fault's report show that fault by themselves.
-- That the program always reaches an answer: a pipeline with a schedule gets one, a faulty one gets its fault, and exit code 5 is only used when the runs don't fit.
-- That each queue really reaches its size. Where only one route joins any two stages, whichever way the queues point, no schedule could use a smaller one.
+- That the program always reaches an answer: no check fails, no sum overflows, and the choice of steps comes to an end.
+- That a pipeline with both too many runs and a stalled loop exits with 5.
+- That the sizes are small. Where only one route joins any two stages, whichever way the queues point, no schedule could use a smaller one.
+- What happens on a full disk or a closed pipe.
 
-The tests compare the whole command with a slow model on generated pipelines, and run it on 200,000 stages and on a schedule of two million steps.
+The tests compare the whole command with a slow model on generated pipelines of up to 20 stages, and start schedules whose runs and rates reach 2^63 - 1. They also run it on 200,000 stages and on a schedule of two million steps.
