@@ -56,6 +56,16 @@ test "input that can't be read exits with 2" with scenarios {
   })
 }
 
+test "a stalled pipeline whose lines end in CR alone gets no schedule" with scenarios {
+  with_tool(() => {
+    input = "lidar 1 -> 4 mapper # scans\rmapper 4 -> 1 lidar start 3\r"
+    expect run_command("", input: input) == CommandResult {
+      exit_code: 2,
+      stderr: "balance: line 1: a line has to end with LF or CR LF, and this has another line break\n",
+    }
+  })
+}
+
 test "mismatched rates exit with 3, and show both routes" with scenarios {
   with_tool(() => {
     input = "camera 1 -> 1 detector\ncamera 1 -> 3 tracker\ndetector 2 -> 4 tracker start 1"
