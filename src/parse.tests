@@ -1,3 +1,5 @@
+import random
+
 test "reads queues, and skips comments and blank lines" {
   pipeline =
     pipeline_from("# Mapping\n\nlidar 1 -> 4 map_2\r\n map_2\t4 -> 1 lidar start 5 # poses")
@@ -46,4 +48,58 @@ test "names that differ only in case or punctuation are different stages" {
   pipeline = pipeline_from("map 1 -> 1 Map\nmap.2 1 -> 1 map-2\nmap_2 1 -> 1 map")
   expect pipeline.names == ["map", "Map", "map.2", "map-2", "map_2"]
   expect pipeline.queues.map(queue => (queue.producer, queue.consumer)) == [(0, 1), (2, 3), (4, 0)]
+}
+
+const usual_endings: List<Text> = ["\n", "\r\n"]
+
+// Everything else that Unicode says ends a line, and so that an editor may show as a new one.
+const other_endings: List<Text> = ["\r", "\u{b}", "\u{c}", "\u{85}", "\u{2028}", "\u{2029}"]
+
+const gaps: List<Text> = [" ", "\t", " \t "]
+const remarks: List<Text> = ["", " ", "#", " # scans", "# a 1 -> 1 b", " ## 5 \u{b5}s\t# start 9"]
+
+fn pick(edit rng: random.Rng, choices: [Text]) -> Text { choices[rng.below(choices.size)] }
+
+// Returns a file whose lines end in any of these ways, and its queues as `queues_read` words them.
+fn written(edit rng: random.Rng, endings: [Text]) -> (Text, List<Text>) {
+  var text = "", queues = List<Text>()
+  for line in 1..=1 + rng.below(6) {
+    if line == 1 or rng.below(4) > 0 {
+      queue = "s{rng.below(3)} {1 + rng.below(2)} -> {1 + rng.below(2)} s{rng.below(3)}"
+      start = rng.below(2)
+      queues.push("{line}: {queue} start {start}")
+      words = if start == 0 and rng.below(2) == 0 { queue } else { "{queue} start {start}" }
+      text.add(pick(edit rng, gaps).repeat(rng.below(2)) + words.replace(" ", pick(edit rng, gaps)))
+    }
+
+    text.add(pick(edit rng, remarks))
+    text.add(pick(edit rng, endings))
+  }
+
+  (text, queues)
+}
+
+fn queues_read(pipeline: Pipeline) -> List<Text> {
+  pipeline.queues.map(queue => {
+    (producer, consumer) = (pipeline.names[queue.producer], pipeline.names[queue.consumer])
+    "{queue.line}: {producer} {queue.produces} -> {queue.consumes} {consumer} start {queue.start}"
+  })
+}
+
+test "every queue is read as it was written, whatever the spacing and comments" (seed: u64) {
+  var rng = random.new(seed)
+  (text, queues) = written(edit rng, usual_endings)
+  pipeline = pipeline_from(text)
+  expect queues_read(pipeline) == queues
+  expect Set.of(pipeline.names).size == pipeline.names.size
+}
+
+test "however its lines end, a file is read whole or refused" (seed: u64) {
+  var rng = random.new(seed)
+  (text, queues) = written(edit rng, usual_endings + other_endings)
+  pipeline = pipeline_from(text) catch _ { return }
+
+  // Which line a queue is on depends on what counts as ending one.
+  expect queues_read(pipeline).map(queue => queue.cut(':').1)
+    == queues.map(queue => queue.cut(':').1)
 }
