@@ -18,6 +18,7 @@
 9. A fault is found before anything is printed.
 
 ## Other rules
+- A line ends with LF or CR LF. Another kind of line break within it, such as a CR alone or U+2028, is refused even in a comment, where it could hide a queue.
 - The words of a line are separated by spaces or tabs. A stage's name starts with a letter, and has only ASCII letters, digits, `_`, `-` and `.`. Case matters.
 - A rate is from 1 to 2^63 - 1, and starting items are from 0 to 2^63 - 1. Input with no queues is refused.
 - A stage may feed itself, and two stages may share several queues, which are told apart by their lines.

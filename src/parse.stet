@@ -7,6 +7,7 @@ pub table Mistake | message: Str {
   bad_name        | "a stage's name starts with a letter, and has only A-Z, a-z, 0-9, `_`, `-` and `.`"
   bad_rate        | "a rate is a whole number from 1 to 2^63 - 1"
   bad_start       | "the starting items are a whole number from 0 to 2^63 - 1"
+  stray_break     | "a line has to end with LF or CR LF, and this has another line break"
 }
 
 pub type InvalidInput = bad_line(line: Int, mistake: Mistake) | no_queues
@@ -20,11 +21,18 @@ pub fn InvalidInput.message(self) -> Text {
 
 const name_bytes = ascii_set_where(c => c is 'a'..='z' | 'A'..='Z' | '0'..='9' | '_' | '-' | '.')
 
+// Some editors start a new line at these and others don't, so neither reading is safe.
+const other_breaks: List<Text> = ["\r", "\u{b}", "\u{c}", "\u{85}", "\u{2028}", "\u{2029}"]
+
 // Stages are numbered in the order that they're first named.
 pub fn pipeline_from(input: [u8]) -> Pipeline {
   var stages = Map<Text, Stage>(), queues = List<Queue>()
   for index, text in input.split('\n').list() {
     line = index + 1
+    if other_breaks.any(other => text.trim().contains(other)) {
+      fail InvalidInput.bad_line(line, :stray_break)
+    }
+
     (before_comment, _) = text.cut('#')
     words = before_comment.words().list()
     if words.is_empty() { continue }

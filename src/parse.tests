@@ -10,6 +10,11 @@ test "reads queues, and skips comments and blank lines" {
   ]
 }
 
+test "a page break, a doubled CR and a comment that isn't UTF-8 do no harm" {
+  input = concat(["\u{c}a 1 -> 1 b\r\r\n\u{c}\nb 1 -> 1 c # caf", [0xe9, 0x85], " scans\r"])
+  expect pipeline_from(input).queues.map(queue => queue.line) == [1, 3]
+}
+
 test "any numbers read back as they were written" (produces: Rate, consumes: Rate, start: Count) {
   expect pipeline_from("a {produces} -> {consumes} a start {start}").queues
     == [Queue { line: 1, producer: 0, produces, consumer: 0, consumes, start }]
@@ -30,6 +35,8 @@ test "a mistake is reported with its line" {
     ("a 9223372036854775808 -> 1 b", Mistake.bad_rate),
     ("a 1 -> 1 b start -1", Mistake.bad_start),
     ("a 1 -> 1 b start 9223372036854775808", Mistake.bad_start),
+    ("a 1 -> 1 b\rb 1 -> 1 a", Mistake.stray_break),
+    ("# feedback\u{2028}b 1 -> 1 a", Mistake.stray_break),
   )
 
   expect pipeline_from("x 1 -> 1 y\n{text}\n") fails InvalidInput.bad_line(2, mistake)
