@@ -240,3 +240,38 @@ test "a tangle of 20 stages gets its whole schedule, if it has one" (seed: u64) 
     }
   })
 }
+
+// Returns a healthy loop of two new stages, whose schedule has trillions of steps. It may feed the
+// other stages, be fed by them or both, through queues that never hold anyone up.
+fn long_loop(edit rng: random.Rng, runs: [Int]) -> List<Edge> {
+  (a, b) = (runs.size, runs.size + 1)
+  (a_runs, b_runs) = (1_000_000_000_061, 1_000_000_000_039)
+  var edges: List<Edge> = [
+    Edge { from: a, makes: b_runs, to: b, takes: a_runs, start: 0 },
+    Edge { from: b, makes: a_runs, to: a, takes: b_runs, start: a_runs + b_runs },
+  ]
+
+  for _ in 0..rng.below(4) {
+    other = rng.below(runs.size)
+    (from, to) = if rng.below(2) == 0 { (a, other) } else { (other, a) }
+    edge = matching_edge(edit rng, runs + [a_runs], from, to)
+    edges.push(Edge { ..edge, start: 2 * a_runs * runs[other] })
+  }
+
+  edges
+}
+
+test "a stall that a few runs reach is reported, beside any loop" (seed: u64) with scenarios {
+  var rng = random.new(seed)
+  runs = List.filled_by(8, _ => 1 + rng.below(12))
+  var edges = tangle(edit rng, runs)
+  while model.can_finish(edges, runs) { edges = tangle(edit rng, runs) }
+
+  edges.append(long_loop(edit rng, runs))
+  rng.shuffle(edit edges)
+  with_tool(() => {
+    outcome = run_command("", input: model.input_for(edges))
+    expect outcome.exit_code == 4 and outcome.stdout == ""
+    expect not model.can_finish(blamed(edges, outcome.stderr), runs)
+  })
+}
