@@ -26,4 +26,4 @@
 - Only one fault is reported. A mistake in the input comes first, then mismatched rates, then too many runs, and then a stalled loop.
 - Stages are listed in the order that they're first named, and queues in the order of their lines. The same input always gives the same output.
 - A schedule has no limit on its length, and only runs of one stage in a row are folded into a line. It's printed as it's found, in memory that doesn't grow with it.
-- Before anything is printed, each loop is played through its own shortest schedule. So a loop that takes billions of steps delays the answer by minutes or more.
+- Before anything is printed, each loop is played through its own shortest schedule. So a loop that takes billions of steps delays the answer by minutes or more. It doesn't hold up the report of a stall that's reached in a few rounds, in each of which every stage runs as far as it can.

@@ -61,11 +61,40 @@ pub fn Pipeline.new(take names: List<Text>, take queues: List<Queue>) -> Pipelin
   Pipeline { names, queues, queues_at }
 }
 
-// Groups the stages that lie on a loop together. Groups that are further downstream come first.
-pub fn Pipeline.loop_groups(self) -> graph.Components {
+fn Pipeline.flow(self) -> graph.Graph {
   edges = @queues.map(queue => (Int(queue.producer), Int(queue.consumer)))
-  flow = graph.Graph.from_edges(@names.size, edges) else panic("over 2^30 stages or queues")
-  flow.strongly_connected_components()
+  graph.Graph.from_edges(@names.size, edges) else panic("over 2^30 stages or queues")
+}
+
+// Groups the stages that lie on a loop together. Groups that are further downstream come first.
+pub fn Pipeline.loop_groups(self) -> graph.Components { @flow().strongly_connected_components() }
+
+// Returns the queues of some loop, in the order that items flow, or none if there's no loop.
+pub fn Pipeline.find_loop(self) -> List<Queue>? {
+  claim if result is some(queues) {
+    every queue in queues { @queues.has(queue) }
+  }
+
+  _ = @flow().reverse_toposort() catch cycle {
+    stages = cycle.nodes.map(stage => Size(stage))
+    return List.filled_by(
+      stages.size,
+      at => @queue_from(stages[at], stages[(at + 1) % stages.size]),
+    )
+  }
+
+  none
+}
+
+fn Pipeline.queue_from(self, producer: Stage, consumer: Stage) -> Queue {
+  claim @queues.has(result)
+
+  for index in @queues_at[producer] {
+    queue = @queues[index]
+    if queue.producer == producer and queue.consumer == consumer { return queue }
+  }
+
+  panic("a queue joins each stage of a loop to the next")
 }
 
 // No queue leads to a stage of a higher rank than its producer's.

@@ -9,6 +9,7 @@ import ./meaning {
 }
 import ./pipeline { Pipeline }
 import ./rates { Mismatch }
+import ./rounds
 import ./schedule { Scheduler }
 import ./stall { Stall }
 
@@ -92,7 +93,9 @@ fn find_stall(balanced: Balanced) -> Stall? {
     panic("a part of a balanced pipeline couldn't be balanced")
   }
 
-  var scheduler = Scheduler.with_any_room(loops)
+  // Whenever the steps have doubled, a fraction of their work goes to giving every stage a turn.
+  steps_per_round = 8 * (only_loops.names.size + only_loops.queues.size)
+  var scheduler = Scheduler.with_any_room(loops), steps = 0, round_count = 1
   loop {
     invariant scheduler.progress.balanced.pipeline == only_loops
 
@@ -100,6 +103,15 @@ fn find_stall(balanced: Balanced) -> Stall? {
     if step is none {
       proof liveness.loops_decide(balanced, ranks, only_loops, scheduler.progress.order)
       return none
+    }
+
+    steps += 1
+    if steps == round_count * steps_per_round {
+      if rounds.stall_within(scheduler.progress.balanced, round_count) is some(found) {
+        return found
+      }
+
+      round_count *= 2
     }
   }
 }
