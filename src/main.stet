@@ -46,7 +46,8 @@ spec fn is_answer(pipeline: Pipeline, code: u8) -> Bool {
     3 => printed_nothing() and not rates_match(pipeline)
     4 => printed_nothing() and rates_match(pipeline) and not has_schedule(pipeline)
     5 => printed_nothing() and rates_match(pipeline) and needs_too_many_runs(pipeline)
-    101 | 141 => has_schedule(pipeline) and io.write_stdout failed _
+    101 => has_schedule(pipeline) and io.write_stdout failed _
+    141 => has_schedule(pipeline) and io.write_stdout failed io.Error { reason: :closed, .. }
     else => false
   }
 }
@@ -55,10 +56,18 @@ spec fn printed_nothing() -> Bool { io.printed() is some(output) and output.is_e
 
 fn main() -> u8 {
   // Unless the command line is refused or asks for help, the input is answered or refused.
-  claim cli.report called
+  claim (cli.read failed _ and cli.report returned result and read_input never called)
     or (result == 2 and printed_nothing() and (read_input failed _ or parse.pipeline_from failed _))
     or any parse.pipeline_from(_) returned pipeline { is_answer(pipeline, result) }
-  claim before cli.report(_) { read_input never called }
+  claim before read_input(file) {
+    any cli.read<Options>(_) returned options { file == options.file }
+  }
+
+  // Nothing more is written once a write has failed, so the output never has a hole in it.
+  claim before io.write_stdout(_) { not io.write_stdout failed _ }
+
+  // Only a reader that left is met with silence.
+  claim if cli.report never called and result != 0 and result != 141 { io.print_error called }
   claim parse.pipeline_from.calls.size <= 1
   claim before parse.pipeline_from(text) {
     any read_input(_) returned input { text == input }
