@@ -129,6 +129,7 @@ fn check_with_model(edges: [Edge], stages: Int, most: Int) -> CommandResult {
   runs = model.fewest_runs(edges, stages, most) else {
     expect outcome.exit_code == 3 and outcome.stdout == ""
     expect model.fewest_runs(blamed(edges, outcome.stderr), stages, most) is none
+    model.expect_true_mismatch(edges, outcome.stderr)
     return outcome
   }
 
@@ -140,6 +141,7 @@ fn check_with_model(edges: [Edge], stages: Int, most: Int) -> CommandResult {
   } else {
     expect outcome.exit_code == 4 and outcome.stdout == ""
     expect not model.can_finish(blamed(edges, outcome.stderr), runs)
+    model.expect_true_stall(edges, outcome.stderr)
   }
 
   outcome
@@ -237,7 +239,26 @@ test "a tangle of 20 stages gets its whole schedule, if it has one" (seed: u64) 
     } else {
       expect outcome.exit_code == 4 and outcome.stdout == ""
       expect not model.can_finish(blamed(edges, outcome.stderr), runs)
+      model.expect_true_stall(edges, outcome.stderr)
     }
+  })
+}
+
+test "a ring with one wrong rate is reported with its true paces" (seed: u64) with scenarios {
+  var rng = random.new(seed), edges = List<Edge>()
+  runs = List.filled_by(2 + rng.below(5), _ => 1 + rng.below(6))
+  for stage in 0..runs.size {
+    next = (stage + 1) % runs.size
+    (from, to) = if rng.below(2) == 0 { (stage, next) } else { (next, stage) }
+    edges.push(matching_edge(edit rng, runs, from, to))
+  }
+
+  edges[0].makes += 1
+  rng.shuffle(edit edges)
+  with_tool(() => {
+    outcome = run_command("", input: model.input_for(edges))
+    expect outcome.exit_code == 3 and outcome.stdout == ""
+    model.expect_true_mismatch(edges, outcome.stderr)
   })
 }
 
@@ -273,5 +294,6 @@ test "a stall that a few runs reach is reported, beside any loop" (seed: u64) wi
     outcome = run_command("", input: model.input_for(edges))
     expect outcome.exit_code == 4 and outcome.stdout == ""
     expect not model.can_finish(blamed(edges, outcome.stderr), runs)
+    model.expect_true_stall(edges, outcome.stderr)
   })
 }

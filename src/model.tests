@@ -91,3 +91,73 @@ pub fn expect_sound(edges: [Edge], printed: Printed) {
   expect peaks == printed.sizes
   for stage, runs in printed.runs { expect printed.order.count(ran => ran == stage) == runs }
 }
+
+// The positions of the queues that a report quotes, in its order.
+fn quoted_in(report: Str) -> List<Int> {
+  report.lines().filter_map(line => number((try line.strip_prefix("  line ")).cut(':').0) - 1)
+}
+
+fn quote(edges: [Edge], index: Int) -> Text {
+  e = edges[index]
+  start = if e.start == 0 { "" } else { " start {e.start}" }
+  "  line {index + 1}: s{e.from} {e.makes} -> {e.takes} s{e.to}{start}\n"
+}
+
+// The report's queues form a loop, and its numbers are those of playing that loop until it stops.
+pub fn expect_true_stall(edges: [Edge], report: Str) {
+  named = quoted_in(report)
+  ring = named.map(index => edges[index])
+  for at, e in ring { expect e.to == ring[(at + 1) % ring.size].from }
+
+  var held = ring.map(e => e.start), runs = List.filled(ring.size, 0)
+  while ring.find_where(e => after_run(ring, held, e.to) is not none) is some(at) {
+    held = after_run(ring, held, ring[at].to) else panic("it could run")
+    runs[at] += 1
+  }
+
+  var expected = "balance: stalled loop: {ring.map(e => "s{e.from} -> ").join("")}s{ring[0].from}\n"
+  expected.add("The rates match, but these queues start with too few items to keep it going:\n")
+  for at, e in ring {
+    outcome = if runs[at] == 0 { "never runs" } else { "can't get past run {runs[at]}" }
+    expected.add(quote(edges, named[at]))
+    expected.add("    s{e.to} {outcome}: it needs {e.takes}, and the queue holds {held[at]}\n")
+  }
+
+  expect report == expected
+}
+
+// The report's two routes join the same stages, and need the different paces that it gives.
+pub fn expect_true_mismatch(edges: [Edge], report: Str) {
+  named = quoted_in(report)
+  (first, others) = (edges[named[0]], named[1..])
+  if others.is_empty() {
+    expect first.from == first.to and first.makes != first.takes
+    expect report.ends_with(quote(edges, named[0]))
+    return
+  }
+
+  by_queue = pace([first], first.from, first.to)
+  by_others = pace(others.map(index => edges[index]), first.from, first.to)
+  expect by_queue != by_others
+
+  subject = if others.size == 1 { "this one needs" } else { "these together need" }
+  expect report
+    == "balance: mismatched rates between s{first.from} and s{first.to}\n"
+      + "This queue needs {by_queue}:\n{quote(edges, named[0])}"
+      + "But {subject} {by_others}:\n{others.map(index => quote(edges, index)).join("")}"
+}
+
+// Words the fewest runs of a route's two ends that balance it.
+fn pace(route: [Edge], from: Int, to: Int) -> Text {
+  var stage = from, near = 1, far = 1
+  for e in route {
+    expect stage == e.from or stage == e.to
+    near *= if stage == e.from { e.takes } else { e.makes }
+    far *= if stage == e.from { e.makes } else { e.takes }
+    stage = e.from + e.to - stage
+  }
+
+  expect stage == to
+  common = near.gcd(far)
+  "{(near / common).with_noun("run", "runs")} of s{from} for every {far / common} of s{to}"
+}
