@@ -4,6 +4,7 @@ import server/scenarios { CommandResult, run_command }
 import ./model { Edge }
 
 const mapping: Str = embed "../examples/mapping.txt"
+const shuttle: Str = embed "../examples/shuttle.txt"
 
 fn with_tool(scene: fn()) {
   scenarios.run(main, autostart: false, files: [("mapping.txt", mapping)], scene)
@@ -38,6 +39,34 @@ test "prints the runs, the schedule and the sizes" with scenarios {
 
         """,
     }
+  })
+}
+
+test "the shuttle's pipeline gets its fewest runs and least sizes" with scenarios {
+  with_tool(() => {
+    outcome = run_command("", input: shuttle)
+    expect outcome.exit_code == 0 and outcome.stderr == ""
+    expect outcome.stdout.starts_with("""
+      Stage     Runs
+      lidar        4
+      odometry     4
+      imu         40
+      mapper       1
+      camera       6
+      planner      2
+
+      """)
+
+    expect outcome.stdout.ends_with("""
+      Queue               Line  Start  Size
+      lidar -> odometry      2      0     1
+      imu -> odometry        3      0    10
+      odometry -> mapper     4      0     4
+      mapper -> odometry     5      4     4
+      camera -> planner      6      0     3
+      mapper -> planner      7      0     2
+
+      """)
   })
 }
 
