@@ -17,6 +17,15 @@ for file in short endless; do
     '101 balance: the output is incomplete: "standard output": the disk is full'
 done
 
+# Output that fails partway is reported, and what was written is the start of the whole.
+echo 'a 100003 -> 100019 b' > long
+"$PROGRAM" long > whole
+code=0
+(trap '' XFSZ; ulimit -f 300; exec "$PROGRAM" long > part 2> err) || code=$?
+expect_same "$code $(cut -d: -f1-2 err)" '101 balance: the output is incomplete'
+[ -s part ]
+head -c "$(wc -c < part)" whole | cmp - part
+
 # A reader that has seen enough ends the program quietly.
 { "$PROGRAM" endless 2> err || echo $? > code; } | head -n 1000 > out
 expect_same "$(cat code err)" 141
