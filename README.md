@@ -52,6 +52,7 @@ A fault goes to standard error, and nothing goes to standard output.
 | 4 | A loop stalls. The rates match, and it needs more starting items. |
 | 5 | The rates match, but a stage would run 2^63 times or more in one schedule. |
 | 101 | The output couldn't be written, or one of the program's own checks failed. |
+| 102 | Memory ran out. |
 | 141 | The reader of the output left early, as `head` does. Nothing is reported. |
 
 ## What's proved
@@ -63,15 +64,15 @@ When the command answers a pipeline with exit code 0, it has printed the runs, t
 - No stage runs without enough input.
 - No queue holds more than its printed size, after any single run, and each one does reach its size.
 
-A fault prints nothing to standard output, and its exit code is true:
+A fault prints a message to standard error and nothing to standard output, and its exit code is true:
 - 3: no numbers of runs, however large, balance the rates.
 - 4: the rates balance, but no order of runs is a schedule. No order takes the loop's stages further than the runs that were found for the report.
 - 5: the rates balance, but every solution runs some stage 2^63 times or more.
 
-Printing only begins for a pipeline that has a schedule, and no stall can turn up after that. The only other codes that `main` returns for a pipeline are 101 and 141, after a write has failed.
+Printing only begins for a pipeline that has a schedule, and no stall can turn up after that. The only other codes that `main` returns for a pipeline are 101 and 141, after a write has failed. It's only 141 if the reader left, and nothing more is written to standard output after either.
 
 ### Where the proofs stop
-- They're about a command that ends without a panic. They don't say that it always does, or cover output that was cut short.
+- They're about a command that ends without a panic. They don't say that it always does, how long it takes, or what's in output that was cut short.
 - They reach the text of each step and of each cell in the two tables. A library lines the cells up, and that's only tested.
 - They assume the claims of Stet's own libraries.
 
@@ -80,14 +81,15 @@ Some of the proofs rely on these checks. One that failed would be a bug, and wou
 - The two routes of a reported mismatch join up, and disagree.
 - Each stage of a reported stall lacks input from the one before it.
 - The graph library put the loops in order from upstream to downstream.
-- Each step runs a stage, and the schedule ends only when every stage has had its runs. Only these checks, and the stall's, could fail after printing has begun.
+- Each step runs a stage, and the schedule ends only when every stage has had its runs. Of the checks in this list, only these and the stall's could fail after printing has begun.
 
 ## What's only tested
-- Reading the input, and the wording and numbers of a fault's report.
+- Reading the input, with no queue lost or changed, and the wording and numbers of a fault's report.
 - That the queues named in a fault's report show that fault by themselves.
 - That the program always reaches an answer: no check fails, no sum overflows, and the choice of steps comes to an end.
+- That a stall which a few runs reach is reported promptly, even beside a loop with a very long schedule.
 - That a pipeline with both too many runs and a stalled loop exits with 5.
 - That the sizes are small. Where only one route joins any two stages, whichever way the queues point, no schedule could use a smaller one.
-- What happens on a full disk or a closed pipe.
+- That a full disk or a closed pipe is noticed, and that output which is cut short is the start of the whole.
 
 The tests compare the whole command with a slow model on generated pipelines of up to 20 stages, and start schedules whose runs and rates reach 2^63 - 1. They also run it on 200,000 stages and on a schedule of two million steps.
