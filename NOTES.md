@@ -3,7 +3,7 @@
 ## Open questions
 - **Does a run need room for its output while it still holds its input?** SPEC.md doesn't say. Here a run takes its inputs and then adds its outputs, and runs don't overlap. It only changes the size of a queue from a stage to itself.
 - **How small should the queues be?** SPEC.md only asks that they never overfill. We prefer small queues to a short schedule, but don't search for the smallest total, which is NP-hard.
-- **Should a very long schedule be refused?** SPEC.md gives no limit, so it is printed in full, even if that would take years. The numbers of runs come first, so the user can see that and stop it, unless it's a loop's own schedule that is long. Then nothing is printed until the loop has been tried: `a 1000000000039 -> 1000000000061 b` with a queue back to `a` is silent for half a day. A limit on steps would end that, but would need a new exit code for "don't know".
+- **Should a very long schedule be refused?** SPEC.md gives no limit, so it is printed in full, even if that would take years. The numbers of runs come first, so the user can see that and stop it, unless it's a loop's own schedule that is long. Then nothing is printed until the loop has been tried: `a 1000000000039 -> 1000000000061 b` with a queue back to `a` is silent for hours. A limit on steps would end that, but would need a new exit code for "don't know".
 - **How large can a pipeline be?** SPEC.md gives no size, so none is refused. Thousands of stages are quick, but two shapes cost the square of their size. Rates that keep multiplying need exact fractions to tell a mismatch from too many runs: a chain of 20,000 queues takes 0.5 GB at `1000 -> 1001`, and 3 GB at the largest rates. It could be refused at once, without saying which fault it has. And a chain of 100,000 stages, each with a bypass that has to grow, takes 40 s.
 - **What if a pipeline has both faults?** It's reported as mismatched rates, since no number of starting items would mend it.
 

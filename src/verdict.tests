@@ -32,7 +32,7 @@ test "loops are judged without running the whole schedule" {
   expect verdict_on("{busy}d 1 -> 1 c start 1") is :runnable(_)
 }
 
-test "a loop with no starting items is reported, though another loop would take days to try" {
+test "a loop with no starting items is reported, though another loop would take hours to try" {
   long = "a 1000000000039 -> 1000000000061 b\nb 1000000000061 -> 1000000000039 a start {1 << 42}\n"
   expect stalled_lines("{long}x 1 -> 1 y\ny 1 -> 1 x\ny 1 -> 1 a") == [3, 4]
 }
