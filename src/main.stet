@@ -1,10 +1,12 @@
 import cli
 import io
+import ./draft { Draft }
 import ./meaning { has_schedule, needs_too_many_runs, rates_match }
 import ./parse
 import ./pipeline { Pipeline }
 import ./printout
 import ./report
+import ./starts
 import ./verdict
 
 // Finds how often each stage of a pipeline must run, a repeating schedule, and each queue's size.
@@ -40,11 +42,14 @@ fn read_input(file: cli.FileOrDash?) -> List<u8> {
 
 // The exit code tells the truth about the pipeline, and standard output has the plan or nothing.
 // The numbers are README.md's, so that a slip in the table above can't change them.
-spec fn is_answer(pipeline: Pipeline, code: u8) -> Bool {
+spec fn is_answer(draft: Draft, code: u8) -> Bool {
+  pipeline = draft.highest
   match code {
-    0 => io.printed() is some(output) and printout.is_right(output, pipeline)
+    0 => io.printed() is some(output) and any chosen: Pipeline {
+      draft.is_best_choice(chosen) and printout.is_right_with_starts(output, draft, chosen)
+    }
     3 => printed_nothing() and not rates_match(pipeline)
-    4 => printed_nothing() and rates_match(pipeline) and not has_schedule(pipeline)
+    4 => printed_nothing() and rates_match(pipeline) and not draft.can_be_scheduled()
     5 => printed_nothing() and rates_match(pipeline) and needs_too_many_runs(pipeline)
     101 => has_schedule(pipeline) and io.write_stdout failed _
     141 => has_schedule(pipeline) and io.write_stdout failed io.Error { reason: :closed, .. }
@@ -57,8 +62,8 @@ spec fn printed_nothing() -> Bool { io.printed() is some(output) and output.is_e
 fn main() -> u8 {
   // Unless the command line is refused or asks for help, the input is answered or refused.
   claim (cli.read failed _ and cli.report returned result and read_input never called)
-    or (result == 2 and printed_nothing() and (read_input failed _ or parse.pipeline_from failed _))
-    or any parse.pipeline_from(_) returned pipeline { is_answer(pipeline, result) }
+    or (result == 2 and printed_nothing() and (read_input failed _ or parse.draft_from failed _))
+    or any parse.draft_from(_) returned draft { is_answer(draft, result) }
   claim before read_input(file) {
     any cli.read<Options>(_) returned options { file == options.file }
   }
@@ -68,8 +73,8 @@ fn main() -> u8 {
 
   // Only a reader that left is met with silence.
   claim if cli.report never called and result != 0 and result != 141 { io.print_error called }
-  claim parse.pipeline_from.calls.size <= 1
-  claim before parse.pipeline_from(text) {
+  claim parse.draft_from.calls.size <= 1
+  claim before parse.draft_from(text) {
     any read_input(_) returned input { text == input }
   }
 
@@ -78,15 +83,15 @@ fn main() -> u8 {
 
   options = cli.read<Options>("balance") catch e { return cli.report(e) }
   input = read_input(options.file) catch e { return complain(:bad_input, "{e}") }
-  pipeline = parse.pipeline_from(input) catch e { return complain(:bad_input, e.message()) }
-  runnable = match verdict.judge(pipeline) {
-    :runnable(found) => found
-    :mismatched(found) => return complain(:mismatched, report.mismatch(pipeline, found))
-    :stalled(found) => return complain(:stalled, report.stalled_loop(pipeline, found))
+  draft = parse.draft_from(input) catch e { return complain(:bad_input, e.message()) }
+  runnable = match verdict.judge(draft.highest) {
+    :runnable(found) => starts.choose(draft, found)
+    :mismatched(found) => return complain(:mismatched, report.mismatch(draft.highest, found))
+    :stalled(found) => return complain(:stalled, report.stalled_loop(draft.highest, found))
     :too_many_runs => return complain(:too_many_runs, report.too_many_runs)
   }
 
-  report.write_plan(runnable) catch e {
+  report.write_answer(draft, runnable) catch e {
     if e.reason is :closed { return Exit.reader_left.code }
     return complain(:output_lost, "the output is incomplete: {e}")
   }

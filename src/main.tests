@@ -326,3 +326,115 @@ test "a stall that a few runs reach is reported, beside any loop" (seed: u64) wi
     model.expect_true_stall(edges, outcome.stderr)
   })
 }
+
+test "an open start gets the fewest items, and is listed after the sizes" with scenarios {
+  with_tool(() => {
+    expect run_command("", input: "lidar 1 -> 4 mapper\nmapper 4 -> 1 lidar start auto\n")
+      == CommandResult {
+        stdout: run_command("mapping.txt").stdout
+          + "\nChosen starts\n  line 2: mapper 4 -> 1 lidar start 4\n",
+      }
+  })
+}
+
+test "earlier lines are spared first, and a queue on no loop gets its lowest" with scenarios {
+  input = """
+    cam 1 -> 2 a start auto
+    a 2 -> 3 b start auto
+    b 3 -> 2 a start 0..1
+    b 2 -> 2 b start 1..
+    b 1 -> 1 log start 2..5
+
+    """
+
+  with_tool(() => {
+    expect run_command("", input: input) == CommandResult {
+      stdout: """
+        Stage  Runs
+        cam       6
+        a         3
+        b         2
+        log       2
+
+        Schedule
+          log x2
+          b
+          cam x2
+          a
+          cam x2
+          a
+          b
+          cam x2
+          a
+
+        Queue     Line  Start  Size
+        cam -> a     1      0     2
+        a -> b       2      3     4
+        b -> a       3      1     4
+        b -> b       4      2     2
+        b -> log     5      2     2
+
+        Chosen starts
+          line 1: cam 1 -> 2 a start 0
+          line 2: a 2 -> 3 b start 3
+          line 3: b 3 -> 2 a start 1
+          line 4: b 2 -> 2 b start 2
+          line 5: b 1 -> 1 log start 2
+
+        """,
+    }
+  })
+}
+
+test "a range that runs backward exits with 2" with scenarios {
+  with_tool(() => {
+    expect run_command("", input: "lidar 1 -> 4 mapper\nmapper 4 -> 1 lidar start 5..3\n")
+      == CommandResult {
+        exit_code: 2,
+        stderr: "balance: line 2: in `LOW..HIGH`, LOW can't be above HIGH\n",
+      }
+  })
+}
+
+// Gives the queue an open start, in any of its forms.
+fn opened(edit rng: random.Rng, edge: Edge) -> Edge {
+  low = rng.below(3)
+  high = low + rng.below(edge.makes + edge.takes + 1)
+  (start, open) = match rng.below(3) {
+    0 => (Int.max_value(), model.Range { low: 0, word: "auto" })
+    1 => (Int.max_value(), model.Range { low, word: "{low}.." })
+    else => (high, model.Range { low, word: "{low}..{high}" })
+  }
+
+  Edge { ..edge, start, open }
+}
+
+test "open starts get the first numbers that work, if any do" (seed: u64) with scenarios {
+  var rng = random.new(seed), edges = List<Edge>()
+  runs = List.filled_by(2 + rng.below(3), _ => 1 + rng.below(4))
+  for from in 0..runs.size {
+    edges.push(matching_edge(edit rng, runs, from, (from + 1) % runs.size))
+  }
+
+  for _ in 0..rng.below(4) {
+    (from, to) = (rng.below(runs.size), rng.below(runs.size))
+    edges.push(matching_edge(edit rng, runs, from, to))
+  }
+
+  rng.shuffle(edit edges)
+  for _ in 0..3 {
+    index = rng.below(edges.size)
+    edges[index] = opened(edit rng, edges[index])
+  }
+
+  with_tool(() => {
+    outcome = run_command("", input: model.input_for(edges))
+    chosen = model.first_choice(edges, runs) else {
+      expect outcome.exit_code == 4 and outcome.stdout == ""
+      return
+    }
+
+    plain = check_with_model(chosen, runs.size, 4)
+    expect outcome == CommandResult { stdout: plain.stdout + model.chosen_section(edges, chosen) }
+  })
+}

@@ -1,9 +1,46 @@
 // A slow and obvious reading of the spec, which shares no code with the program. Stages are named
 // s0, s1 and so on.
-pub data Edge { from: Int, makes: Int, to: Int, takes: Int, start: Int }
+pub data Edge { from: Int, makes: Int, to: Int, takes: Int, start: Int, open: Range? = none }
+
+// An open start may have from `low` items up to its edge's `start`.
+pub data Range { low: Int, word: Text }
 
 pub fn input_for(edges: [Edge]) -> Text {
-  edges.map(e => "s{e.from} {e.makes} -> {e.takes} s{e.to} start {e.start}\n").join("")
+  edges.map(e => "s{e.from} {e.makes} -> {e.takes} s{e.to} start {start_word(e)}\n").join("")
+}
+
+fn start_word(e: Edge) -> Text {
+  if e.open is some(range) { range.word } else { "{e.start}" }
+}
+
+// Tries every combination of numbers for the open starts, counting up with the last line moving
+// fastest. Returns the first that works, as plain starts. It doesn't assume that more items help.
+pub fn first_choice(edges: [Edge], runs: [Int]) -> List<Edge>? {
+  index = edges.find_where(e => e.open is not none) else {
+    return if can_finish(edges, runs) { copy edges } else { none }
+  }
+
+  e = edges[index]
+  low = e.open?.low else panic("it's open")
+
+  // Nothing changes once a queue starts with all that a schedule takes from it.
+  for start in low..=min(e.start, low + e.takes * runs[e.to]) {
+    var tried = copy edges
+    tried[index] = Edge { ..e, start, open: none }
+    if first_choice(tried, runs) is some(found) { return found }
+  }
+
+  none
+}
+
+pub fn chosen_section(edges: [Edge], chosen: [Edge]) -> Text {
+  var text = ""
+  for index, e in chosen {
+    if edges[index].open is none { continue }
+    text.add("  line {index + 1}: s{e.from} {e.makes} -> {e.takes} s{e.to} start {e.start}\n")
+  }
+
+  if text.is_empty() { "" } else { "\nChosen starts\n{text}" }
 }
 
 // Tries every way to give each stage from 1 to `most` runs. A stage with no queue gets 0.

@@ -1,12 +1,14 @@
 // Reads a pipeline from text that has one queue on each line, such as
 // `lidar 1 -> 4 mapper start 2`.
+import ./draft { Draft, OpenStart }
 import ./pipeline { Count, Pipeline, Queue, Rate, Stage }
 
 pub table Mistake | message: Str {
   not_a_queue     | "expected a queue, such as `lidar 1 -> 4 mapper` or `mapper 4 -> 1 lidar start 4`"
   bad_name        | "a stage's name starts with a letter, and has only A-Z, a-z, 0-9, `_`, `-` and `.`"
   bad_rate        | "a rate is a whole number from 1 to 2^63 - 1"
-  bad_start       | "the starting items are a whole number from 0 to 2^63 - 1"
+  bad_start       | "the starting items are a whole number from 0 to 2^63 - 1, `auto`, `LOW..` or `LOW..HIGH`"
+  empty_range     | "in `LOW..HIGH`, LOW can't be above HIGH"
   stray_break     | "a line has to end with LF or CR LF, and this has another line break"
 }
 
@@ -25,8 +27,8 @@ const name_bytes = ascii_set_where(c => c is 'a'..='z' | 'A'..='Z' | '0'..='9' |
 const other_breaks: List<Text> = ["\r", "\u{b}", "\u{c}", "\u{85}", "\u{2028}", "\u{2029}"]
 
 // Stages are numbered in the order that they're first named.
-pub fn pipeline_from(input: [u8]) -> Pipeline {
-  var stages = Map<Text, Stage>(), queues = List<Queue>()
+pub fn draft_from(input: [u8]) -> Draft {
+  var stages = Map<Text, Stage>(), queues = List<Queue>(), open_starts = Map<Int, OpenStart>()
   for index, text in input.split('\n').list() {
     line = index + 1
     if other_breaks.any(other => text.trim().contains(other)) {
@@ -37,27 +39,37 @@ pub fn pipeline_from(input: [u8]) -> Pipeline {
     words = before_comment.words().list()
     if words.is_empty() { continue }
 
-    queue = queue_from(words, line, edit stages) catch mistake {
+    (queue, low) = queue_from(words, line, edit stages) catch mistake {
       fail InvalidInput.bad_line(line, mistake)
     }
 
     queues.push(queue)
+    if low is some(items) { open_starts[line] = OpenStart { low: items } }
   }
 
   if queues.is_empty() { fail InvalidInput.no_queues }
-  Pipeline(stages.keys(), queues)
+  Draft { highest: Pipeline(stages.keys(), queues), open_starts }
 }
 
-fn queue_from(words: [[u8]], line: Int, edit stages: Map<Text, Stage>) -> Queue {
+// If the start is open, returns the queue at its highest, and the fewest items that it may have.
+fn queue_from(words: [[u8]], line: Int, edit stages: Map<Text, Stage>) -> (Queue, Count?) {
   [producer, produces, "->", consumes, consumer, ..] = words else fail Mistake.not_a_queue
-  Queue {
+  queue = Queue {
     line,
     producer: stage_named(producer, edit stages),
     produces: rate_from(produces),
     consumer: stage_named(consumer, edit stages),
     consumes: rate_from(consumes),
-    start: start_from(words[5..]),
+    start: 0,
   }
+
+  (low, high) = match words[5..] {
+    [] => return (queue, none)
+    ["start", word] => start_from(word)
+    else => fail Mistake.not_a_queue
+  }
+
+  (Queue { ..queue, start: high }, low)
 }
 
 fn stage_named(word: [u8], edit stages: Map<Text, Stage>) -> Stage {
@@ -73,10 +85,15 @@ fn rate_from(word: [u8]) -> Rate {
   Rate.of(number) else fail Mistake.bad_rate
 }
 
-fn start_from(words: [[u8]]) -> Count {
-  match words {
-    [] => 0
-    ["start", items] => items.parse_digits(10) else fail Mistake.bad_start
-    else => fail Mistake.not_a_queue
-  }
+// Returns the two ends of an open start's range. A plain number only has the second.
+fn start_from(word: [u8]) -> (Count?, Count) {
+  if word == "auto" { return (0, Int.max_value()) }
+
+  (first, some(last)) = word.cut_bytes("..") else return (none, items_from(word))
+  low = items_from(first)
+  high = if last.is_empty() { Int.max_value() } else { items_from(last) }
+  if low > high { fail Mistake.empty_range }
+  (low, high)
 }
+
+fn items_from(word: [u8]) -> Count { word.parse_digits(10) else fail Mistake.bad_start }

@@ -1,5 +1,6 @@
 // What it means for the output to be right. These terms share no code with src/report.stet.
 import unicode { Align }
+import ./draft { Draft }
 import ./meaning { is_schedule, is_smallest, is_solution, never_overfills, reaches, then_run }
 import ./pipeline { Pipeline, Queue, Stage }
 import ./schedule { Step }
@@ -91,4 +92,39 @@ pub spec fn is_sizes_row(cells: [Text], pipeline: Pipeline, index: Int, size: In
 spec fn is_table(table: [u8], rows: [List<Text>], alignments: [Align]) -> Bool {
   unicode.format_table(rows, alignments) returns _
     and unicode.format_table(rows, alignments).bytes == table
+}
+
+// The output is right for the chosen pipeline, and then lists the numbers that were chosen.
+pub spec fn is_right_with_starts(output: [u8], draft: Draft, chosen: Pipeline) -> Bool {
+  section = starts_section(draft, chosen)
+  end = output.size - section.size
+  end >= 0 and is_right(output[..end], chosen) and output[end..] == section
+}
+
+pub spec fn starts_section(draft: Draft, chosen: Pipeline) -> [u8] {
+  if draft.open_starts.is_empty() { return [] }
+  "\nChosen starts\n".bytes + start_lines(draft, chosen, chosen.queues.size)
+}
+
+// A line for each open start among the first `count` queues.
+pub spec fn start_lines(draft: Draft, chosen: Pipeline, count: Int) -> [u8] {
+  queue = chosen.queues.get(count - 1) else return []
+  earlier = start_lines(draft, chosen, count - 1)
+  if not draft.open_starts.has(queue.line) { return earlier }
+
+  earlier + declaration(queue, chosen) + " start ".bytes + signed_decimal(queue.start) + ['\n']
+}
+
+pub spec fn declaration(queue: Queue, pipeline: Pipeline) -> [u8] {
+  producer = pipeline.names.get(queue.producer) else return []
+  consumer = pipeline.names.get(queue.consumer) else return []
+  rates = signed_decimal(queue.produces) + " -> ".bytes + signed_decimal(queue.consumes)
+  "  line ".bytes
+    + signed_decimal(queue.line)
+    + ": ".bytes
+    + producer.bytes
+    + [' ']
+    + rates
+    + [' ']
+    + consumer.bytes
 }

@@ -1,7 +1,7 @@
 import ./balance
 import ./parse
 
-fn start(text: Str) -> Progress { Progress(balance.solve(parse.pipeline_from(text))) }
+fn start(text: Str) -> Progress { Progress(balance.solve(parse.draft_from(text).highest)) }
 
 test "a stage runs only as far as its input and its share allow" {
   var progress = start("a 2 -> 3 b start 1")

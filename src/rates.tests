@@ -1,7 +1,7 @@
 import ./parse
 
 fn ratios_of(text: Str) -> List<(Int, Int)?> {
-  pipeline = parse.pipeline_from(text)
+  pipeline = parse.draft_from(text).highest
   relative_runs(pipeline, Forest.of(pipeline)).map(ratio => ratio.to_ints())
 }
 

@@ -2,6 +2,7 @@
 import io
 import unicode
 import ./balance { Balanced }
+import ./draft { Draft }
 import ./pipeline { Pipeline, Queue }
 import ./printout { Page, Plan, line_of, lines_of, order_of }
 import ./progress { Progress }
@@ -17,9 +18,36 @@ pub const too_many_runs =
 // Steps are gathered into writes of about this many bytes.
 const write_size = 1 << 16
 
+// Prints the plan, and then the numbers that its open starts were given.
+pub fn write_answer(draft: Draft, take runnable: Runnable) {
+  claim if succeeds {
+    io.printed() is some(output)
+      and printout.is_right_with_starts(output, draft, old runnable.balanced.pipeline)
+  }
+
+  section = chosen_starts(draft, runnable.balanced.pipeline)
+  write_plan(runnable)
+  if not section.is_empty() { io.write_stdout(section) }
+}
+
+fn chosen_starts(draft: Draft, chosen: Pipeline) -> Text {
+  claim result.bytes == printout.starts_section(draft, chosen)
+
+  if draft.open_starts.is_empty() { return "" }
+
+  var text = "\nChosen starts\n"
+  for queue in chosen.queues {
+    if draft.open_starts.has(queue.line) {
+      text.add("{without_start(chosen, queue)} start {queue.start}\n")
+    }
+  }
+
+  text
+}
+
 // Prints the steps as they're chosen. The sizes come last, since they're only known by then.
 // It keeps its own buffer, because a proof can't follow a loop inside `io.with_stdout`.
-pub fn write_plan(take runnable: Runnable) {
+fn write_plan(take runnable: Runnable) {
   claim if succeeds {
     io.printed() is some(output) and printout.is_right(output, old runnable.balanced.pipeline)
   }
@@ -145,8 +173,12 @@ pub fn stalled_loop(pipeline: Pipeline, found: Stall) -> Text {
 
 // Returns the queue as its line declares it.
 fn quoted(pipeline: Pipeline, queue: Queue) -> Text {
+  start = if queue.start > 0 { " start {queue.start}" } else { "" }
+  without_start(pipeline, queue) + start
+}
+
+fn without_start(pipeline: Pipeline, queue: Queue) -> Text {
   producer = pipeline.names[queue.producer]
   consumer = pipeline.names[queue.consumer]
-  start = if queue.start > 0 { " start {queue.start}" } else { "" }
-  "  line {queue.line}: {producer} {queue.produces} -> {queue.consumes} {consumer}{start}"
+  "  line {queue.line}: {producer} {queue.produces} -> {queue.consumes} {consumer}"
 }

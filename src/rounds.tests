@@ -2,7 +2,7 @@ import ./balance
 import ./parse
 
 fn stalled_lines(text: Str, rounds: Int) -> List<Int>? {
-  found = try stall_within(balance.solve(parse.pipeline_from(text)), rounds)
+  found = try stall_within(balance.solve(parse.draft_from(text).highest), rounds)
   found.queues.map(queue => queue.line)
 }
 

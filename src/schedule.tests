@@ -4,7 +4,7 @@ import ./parse
 
 // Returns the schedule, as in "4a b", and the most that each queue held.
 fn plan(text: Str) -> (Text, List<i128>) {
-  pipeline = parse.pipeline_from(text)
+  pipeline = parse.draft_from(text).highest
   var scheduler = Scheduler(balance.solve(pipeline)), words = List<Text>()
   while scheduler.next() is some(step) {
     name = pipeline.names[step.stage]
@@ -55,7 +55,7 @@ test "the largest runs, rates and starting items don't stop a schedule" (seed: u
     )
   }
 
-  var scheduler = Scheduler(balance.solve(parse.pipeline_from(text)))
+  var scheduler = Scheduler(balance.solve(parse.draft_from(text).highest))
   for _ in 0..100 {
     expect scheduler.next() is not none or scheduler.progress.is_finished()
   }

@@ -1,6 +1,6 @@
 import ./parse
 
-fn verdict_on(text: Str) -> Verdict { judge(parse.pipeline_from(text)) }
+fn verdict_on(text: Str) -> Verdict { judge(parse.draft_from(text).highest) }
 
 fn stalled_lines(text: Str) -> List<Int>? {
   :stalled(found) = verdict_on(text) else return none
