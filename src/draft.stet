@@ -2,7 +2,10 @@
 import ./meaning { has_schedule }
 import ./pipeline { Count, Pipeline, Queue }
 
-pub data OpenStart { low: Count }
+pub data OpenStart {
+  low: Count,
+  word: Text,  // as the input has it
+}
 
 pub data Draft {
   highest: Pipeline,                 // with every open start at the top of its range

@@ -86,8 +86,8 @@ fn main() -> u8 {
   draft = parse.draft_from(input) catch e { return complain(:bad_input, e.message()) }
   runnable = match verdict.judge(draft.highest) {
     :runnable(found) => starts.choose(draft, found)
-    :mismatched(found) => return complain(:mismatched, report.mismatch(draft.highest, found))
-    :stalled(found) => return complain(:stalled, report.stalled_loop(draft.highest, found))
+    :mismatched(found) => return complain(:mismatched, report.mismatch(draft, found))
+    :stalled(found) => return complain(:stalled, report.stalled_loop(draft, found))
     :too_many_runs => return complain(:too_many_runs, report.too_many_runs)
   }
 

@@ -146,6 +146,7 @@ test "a stalled loop exits with 4, and shows what each stage is waiting for" wit
               mapper never runs: it needs 4, and the queue holds 3
             line 2: mapper 4 -> 1 lidar start 3
               lidar can't get past run 3: it needs 1, and the queue holds 0
+          Write "start auto" on one of these lines to have the number worked out.
 
           """,
       }
@@ -283,6 +284,10 @@ test "a ring with one wrong rate is reported with its true paces" (seed: u64) wi
   }
 
   edges[0].makes += 1
+  for edit edge in edges {
+    if rng.below(3) == 0 { edge = opened(edit rng, edge) }
+  }
+
   rng.shuffle(edit edges)
   with_tool(() => {
     outcome = run_command("", input: model.input_for(edges))
@@ -431,10 +436,53 @@ test "open starts get the first numbers that work, if any do" (seed: u64) with s
     outcome = run_command("", input: model.input_for(edges))
     chosen = model.first_choice(edges, runs) else {
       expect outcome.exit_code == 4 and outcome.stdout == ""
+      model.expect_true_stall(edges, outcome.stderr)
       return
     }
 
     plain = check_with_model(chosen, runs.size, 4)
     expect outcome == CommandResult { stdout: plain.stdout + model.chosen_section(edges, chosen) }
+  })
+}
+
+test "a stall is counted at the top of each range, which is quoted as written" with scenarios {
+  word = each("0..3", "03..003")
+  with_tool(() => {
+    expect run_command("", input: "lidar 1 -> 4 mapper\nmapper 4 -> 1 lidar start {word}\n")
+      == CommandResult {
+        exit_code: 4,
+        stderr: """
+          balance: stalled loop: lidar -> mapper -> lidar
+          The rates match, but these queues start with too few items to keep it going:
+            line 1: lidar 1 -> 4 mapper
+              mapper never runs: it needs 4, and the queue holds 3
+            line 2: mapper 4 -> 1 lidar start {word}
+              lidar can't get past run 3: it needs 1, and the queue holds 0
+
+          """,
+      }
+  })
+}
+
+test "even `auto` stalls if a loop needs 2^63 items or more" with scenarios {
+  most = Int.max_value()
+  with_tool(() => {
+    input = "a {most} -> {most - 1} b start 0..0\nb {most - 1} -> {most} a start auto"
+    outcome = run_command("", input: input)
+    expect outcome.exit_code == 4 and outcome.stderr.contains("b start 0..0\n")
+    expect outcome.stderr.ends_with(
+      "a start auto\n    a can't get past run 1: it needs {most}, and the queue holds {most - 1}\n"
+    )
+  })
+}
+
+test "an open start never mends mismatched rates or too many runs" with scenarios {
+  with_tool(() => {
+    mismatched = run_command("", input: "lidar 1 -> 4 mapper\nmapper 3 -> 1 lidar start auto\n")
+    expect mismatched.exit_code == 3 and mismatched.stdout == ""
+    expect mismatched.stderr.contains("line 2: mapper 3 -> 1 lidar start auto\n")
+
+    too_many = run_command("", input: "a {1 << 62} -> 1 b start auto\nb 2 -> 1 c start 1..")
+    expect too_many.exit_code == 5 and too_many.stdout == ""
   })
 }

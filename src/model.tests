@@ -136,7 +136,7 @@ fn quoted_in(report: Str) -> List<Int> {
 
 fn quote(edges: [Edge], index: Int) -> Text {
   e = edges[index]
-  start = if e.start == 0 { "" } else { " start {e.start}" }
+  start = if e.start == 0 and e.open is none { "" } else { " start {start_word(e)}" }
   "  line {index + 1}: s{e.from} {e.makes} -> {e.takes} s{e.to}{start}\n"
 }
 
@@ -158,6 +158,10 @@ pub fn expect_true_stall(edges: [Edge], report: Str) {
     outcome = if runs[at] == 0 { "never runs" } else { "can't get past run {runs[at]}" }
     expected.add(quote(edges, named[at]))
     expected.add("    s{e.to} {outcome}: it needs {e.takes}, and the queue holds {held[at]}\n")
+  }
+
+  if ring.all(e => e.open is none) {
+    expected.add("Write \"start auto\" on one of these lines to have the number worked out.\n")
   }
 
   expect report == expected

@@ -44,7 +44,10 @@ pub fn draft_from(input: [u8]) -> Draft {
     }
 
     queues.push(queue)
-    if low is some(items) { open_starts[line] = OpenStart { low: items } }
+    if low is some(items) {
+      word = words[words.size - 1].utf8() else panic("an open start is ASCII")
+      open_starts[line] = OpenStart { low: items, word }
+    }
   }
 
   if queues.is_empty() { fail InvalidInput.no_queues }

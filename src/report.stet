@@ -127,13 +127,14 @@ fn sizes(progress: Progress) -> Text {
   unicode.format_table(rows, [:left, :right, :right, :right])
 }
 
-pub fn mismatch(pipeline: Pipeline, found: Mismatch) -> Text {
+pub fn mismatch(draft: Draft, found: Mismatch) -> Text {
+  pipeline = draft.highest
   producer = pipeline.names[found.queue.producer]
   consumer = pipeline.names[found.queue.consumer]
   if found.path.is_empty() {
     return """
       mismatched rates: {producer} doesn't take from its own queue as many items as it adds
-      {quoted(pipeline, found.queue)}
+      {quoted(draft, found.queue)}
       """
   }
 
@@ -141,9 +142,9 @@ pub fn mismatch(pipeline: Pipeline, found: Mismatch) -> Text {
   """
     mismatched rates between {producer} and {consumer}
     This queue needs {pace(found.by_queue, producer, consumer)}:
-    {quoted(pipeline, found.queue)}
+    {quoted(draft, found.queue)}
     But {others} {pace(found.by_path, producer, consumer)}:
-    {found.path.map(queue => quoted(pipeline, queue)).join("\n")}
+    {found.path.map(queue => quoted(draft, queue)).join("\n")}
     """
 }
 
@@ -152,7 +153,8 @@ fn pace(ratio: Ratio, producer: Str, consumer: Str) -> Text {
   "{ratio.denominator} {noun} of {producer} for every {ratio.numerator} of {consumer}"
 }
 
-pub fn stalled_loop(pipeline: Pipeline, found: Stall) -> Text {
+pub fn stalled_loop(draft: Draft, found: Stall) -> Text {
+  pipeline = draft.highest
   stages = found.queues.map(queue => pipeline.names[queue.producer])
   var text = """
     stalled loop: {stages.join(" -> ")} -> {stages[0]}
@@ -164,17 +166,22 @@ pub fn stalled_loop(pipeline: Pipeline, found: Stall) -> Text {
     runs = found.done[queue.consumer]
     outcome = if runs == 0 { "never runs" } else { "can't get past run {runs}" }
     held = queue.held_after(found.done)
-    text.add("\n{quoted(pipeline, queue)}")
+    text.add("\n{quoted(draft, queue)}")
     text.add("\n    {consumer} {outcome}: it needs {queue.consumes}, and the queue holds {held}")
+  }
+
+  if not found.queues.any(queue => draft.open_starts.has(queue.line)) {
+    text.add("\nWrite \"start auto\" on one of these lines to have the number worked out.")
   }
 
   text
 }
 
 // Returns the queue as its line declares it.
-fn quoted(pipeline: Pipeline, queue: Queue) -> Text {
-  start = if queue.start > 0 { " start {queue.start}" } else { "" }
-  without_start(pipeline, queue) + start
+fn quoted(draft: Draft, queue: Queue) -> Text {
+  ends = without_start(draft.highest, queue)
+  if draft.open_starts.get(queue.line) is some(open) { return "{ends} start {open.word}" }
+  if queue.start > 0 { "{ends} start {queue.start}" } else { ends }
 }
 
 fn without_start(pipeline: Pipeline, queue: Queue) -> Text {
