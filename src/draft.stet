@@ -4,7 +4,8 @@ import ./pipeline { Count, Pipeline, Queue }
 
 pub data OpenStart {
   low: Count,
-  word: Text,  // as the input has it
+  word: Text,    // as the input has it
+  offset: Size,  // of that word, in the input's bytes
 }
 
 pub data Draft {

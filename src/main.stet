@@ -1,6 +1,7 @@
 import cli
 import io
 import ./draft { Draft }
+import ./fill
 import ./meaning { has_schedule, needs_too_many_runs, rates_match }
 import ./parse
 import ./pipeline { Pipeline }
@@ -15,7 +16,10 @@ import ./verdict
 //
 //   lidar 1 -> 4 mapper           a run of lidar adds 1 item, and a run of mapper takes 4
 //   mapper 4 -> 1 lidar start 4   this queue starts with 4 items
-data Options { file: cli.FileOrDash? }
+data Options {
+  file: cli.FileOrDash?,
+  fill: Bool,  // print the input itself, with each open start replaced by its number
+}
 
 Options is cli.Cli { file as "FILE" }
 
@@ -34,19 +38,20 @@ fn complain(exit: Exit, message: Str) -> u8 {
   exit.code
 }
 
-fn read_input(file: cli.FileOrDash?) -> List<u8> {
-  byte_order_mark = "\u{feff}"
-  input = io.reader_or_stdin(file?.path()).read_all()
-  input.strip_prefix(byte_order_mark) else input
-}
+fn read_input(file: cli.FileOrDash?) -> List<u8> { io.reader_or_stdin(file?.path()).read_all() }
 
-// The exit code tells the truth about the pipeline, and standard output has the plan or nothing.
+// The exit code tells the truth about the pipeline, and standard output has the answer or nothing.
 // The numbers are README.md's, so that a slip in the table above can't change them.
-spec fn is_answer(draft: Draft, code: u8) -> Bool {
+spec fn is_answer(options: Options, input: [u8], draft: Draft, code: u8) -> Bool {
   pipeline = draft.highest
   match code {
     0 => io.printed() is some(output) and any chosen: Pipeline {
-      draft.is_best_choice(chosen) and printout.is_right_with_starts(output, draft, chosen)
+      draft.is_best_choice(chosen)
+        and if options.fill {
+          output == fill.with_numbers(input, draft, chosen)
+        } else {
+          printout.is_right_with_starts(output, draft, chosen)
+        }
     }
     3 => printed_nothing() and not rates_match(pipeline)
     4 => printed_nothing() and rates_match(pipeline) and not draft.can_be_scheduled()
@@ -63,7 +68,10 @@ fn main() -> u8 {
   // Unless the command line is refused or asks for help, the input is answered or refused.
   claim (cli.read failed _ and cli.report returned result and read_input never called)
     or (result == 2 and printed_nothing() and (read_input failed _ or parse.draft_from failed _))
-    or any parse.draft_from(_) returned draft { is_answer(draft, result) }
+    or any cli.read<Options>(_) returned options {
+      any parse.draft_from(input) returned draft { is_answer(options, input, draft, result) }
+    }
+
   claim before read_input(file) {
     any cli.read<Options>(_) returned options { file == options.file }
   }
@@ -91,7 +99,13 @@ fn main() -> u8 {
     :too_many_runs => return complain(:too_many_runs, report.too_many_runs)
   }
 
-  report.write_answer(draft, runnable) catch e {
+  {
+    if options.fill {
+      io.write_stdout(fill.filled(input, draft, runnable.balanced.pipeline))
+    } else {
+      report.write_answer(draft, runnable)
+    }
+  } catch e {
     if e.reason is :closed { return Exit.reader_left.code }
     return complain(:output_lost, "the output is incomplete: {e}")
   }

@@ -1,6 +1,6 @@
 // These tests run the real main on a simulated machine.
 import random
-import server/scenarios { CommandResult, run_command }
+import server/scenarios { CommandResult, read_file, run_command, write_file }
 import ./model { Edge }
 
 const mapping: Str = embed "../examples/mapping.txt"
@@ -434,12 +434,14 @@ test "open starts get the first numbers that work, if any do" (seed: u64) with s
 
   with_tool(() => {
     outcome = run_command("", input: model.input_for(edges))
+    filled = run_command("--fill", input: model.input_for(edges))
     chosen = model.first_choice(edges, runs) else {
-      expect outcome.exit_code == 4 and outcome.stdout == ""
+      expect outcome.exit_code == 4 and outcome.stdout == "" and filled == outcome
       model.expect_true_stall(edges, outcome.stderr)
       return
     }
 
+    expect filled == CommandResult { stdout: model.input_for(chosen) }
     plain = check_with_model(chosen, runs.size, 4)
     expect outcome == CommandResult { stdout: plain.stdout + model.chosen_section(edges, chosen) }
   })
@@ -484,5 +486,67 @@ test "an open start never mends mismatched rates or too many runs" with scenario
 
     too_many = run_command("", input: "a {1 << 62} -> 1 b start auto\nb 2 -> 1 c start 1..")
     expect too_many.exit_code == 5 and too_many.stdout == ""
+  })
+}
+
+test "--fill changes only the open starts' words, and writes no file" with scenarios {
+  mark = each("", "\u{feff}")
+  input = "{mark}# try start auto here\r\nodometry 1 -> 4 mapper\r\n"
+    + "mapper   4 -> 1 odometry\tstart  auto  # was start 0..9\r\n\r\n"
+    + "mapper   1 -> 2 auto start auto#spare\nauto     8 -> 1 odometry start 2..100"
+
+  with_tool(() => {
+    write_file("p.txt", input)
+    expect run_command("--fill p.txt") == CommandResult {
+      stdout: "{mark}# try start auto here\r\nodometry 1 -> 4 mapper\r\n"
+        + "mapper   4 -> 1 odometry\tstart  4  # was start 0..9\r\n\r\n"
+        + "mapper   1 -> 2 auto start 0#spare\nauto     8 -> 1 odometry start 8",
+    }
+
+    expect read_file("p.txt") == input
+  })
+}
+
+test "--fill leaves input with no open start as it is" with scenarios {
+  input = each(shuttle, "\u{feff}a 01 -> 1 a start 007", "a {1 << 60} -> {(1 << 60) + 1} b\n\n")
+  with_tool(() => {
+    expect run_command("--fill", input: input) == CommandResult { stdout: input }
+  })
+}
+
+test "a trillion items are worked out at once" with scenarios {
+  with_tool(() => {
+    input = "a 1 -> 1000000000000 b start 5\nb 1000000000000 -> 1 a start auto\n"
+    expect run_command("--fill", input: input) == CommandResult {
+      stdout: "a 1 -> 1000000000000 b start 5\nb 1000000000000 -> 1 a start 999999999995\n",
+    }
+  })
+}
+
+test "--fill reports each fault just as the command does without it" with scenarios {
+  (input, code) = each(
+    ("a 1 -> 1 a start auto\na 1 -> 1 b start ..8", 2),
+    ("a 1 -> 2 a start auto", 3),
+    ("a 2 -> 2 a start 0..1", 4),
+    ("a {1 << 62} -> 1 b start auto\nb 2 -> 1 c", 5),
+  )
+
+  with_tool(() => {
+    outcome = run_command("--fill", input: input)
+    expect outcome.exit_code == code and outcome.stdout == ""
+    expect outcome == run_command("", input: input)
+  })
+}
+
+test "a stalled loop with no open start suggests one, though another loop has one" with scenarios {
+  input = "lidar 1 -> 4 mapper\nmapper 4 -> 1 lidar start auto\n"
+    + "mapper 1 -> 1 planner\nplanner 1 -> 1 mapper\n"
+
+  with_tool(() => {
+    outcome = run_command("--fill", input: input)
+    expect outcome.exit_code == 4 and outcome.stdout == ""
+    expect outcome.stderr.ends_with(
+      "\nWrite \"start auto\" on one of these lines to have the number worked out.\n"
+    )
   })
 }

@@ -26,11 +26,15 @@ const name_bytes = ascii_set_where(c => c is 'a'..='z' | 'A'..='Z' | '0'..='9' |
 // Some editors start a new line at these and others don't, so neither reading is safe.
 const other_breaks: List<Text> = ["\r", "\u{b}", "\u{c}", "\u{85}", "\u{2028}", "\u{2029}"]
 
+const byte_order_mark = "\u{feff}"
+
 // Stages are numbered in the order that they're first named.
 pub fn draft_from(input: [u8]) -> Draft {
   var stages = Map<Text, Stage>(), queues = List<Queue>(), open_starts = Map<Int, OpenStart>()
-  for index, text in input.split('\n').list() {
-    line = index + 1
+  var next_offset = if input.starts_with(byte_order_mark) { byte_order_mark.size } else { 0 }
+  for index, text in input[next_offset..].split('\n').list() {
+    (line, line_offset) = (index + 1, next_offset)
+    next_offset += text.size + 1
     if other_breaks.any(other => text.trim().contains(other)) {
       fail InvalidInput.bad_line(line, :stray_break)
     }
@@ -46,7 +50,8 @@ pub fn draft_from(input: [u8]) -> Draft {
     queues.push(queue)
     if low is some(items) {
       word = words[words.size - 1].utf8() else panic("an open start is ASCII")
-      open_starts[line] = OpenStart { low: items, word }
+      offset = line_offset + before_comment.trim_end().size - word.size
+      open_starts[line] = OpenStart { low: items, word, offset }
     }
   }
 
