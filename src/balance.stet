@@ -7,7 +7,7 @@ import ./meaning {
   RunCounts, balances, has_too_many, is_smallest, is_solution, needs_too_many_runs, rates_match,
   solves,
 }
-import ./pipeline { Pipeline, Queue, Stage }
+import ./pipeline { Count, Pipeline, Queue, Stage }
 import ./rates
 import ./ratio { Ratio }
 
@@ -20,6 +20,11 @@ pub type Balanced { pub readonly pipeline: Pipeline, pub readonly runs: List<Run
   claim @runs.size == @pipeline.names.size
   claim every queue in @pipeline.queues { balances(queue, @runs) }
   claim is_smallest(@pipeline.queues, @runs)
+
+// Starting items play no part in the balance.
+pub fn Balanced.set_start(edit self, index: Size, start: Count) {
+  @pipeline.set_start(index, start)
+}
 
 // Fails with a rates.Mismatch or TooManyRuns. Parts that no queue connects are solved separately.
 pub fn solve(pipeline: Pipeline) -> Balanced {

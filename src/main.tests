@@ -550,3 +550,38 @@ test "a stalled loop with no open start suggests one, though another loop has on
     )
   })
 }
+
+// Whether the queue at `index` can have `start` items, while the open starts after it are highest.
+fn could_start_with(edges: [Edge], chosen: [Edge], runs: [Int], index: Int, start: Int) -> Bool {
+  // The model's sums are Ints, and a schedule takes no more from a queue than this.
+  later = edges[index + 1..].map(e => Edge { ..e, start: min(e.start, e.takes * runs[e.to]) })
+  model.can_finish(chosen[..index] + [Edge { ..edges[index], start }] + later, runs)
+}
+
+test "no item is spare in a tangle of 20 stages with many open starts" (seed: u64) with scenarios {
+  var rng = random.new(seed)
+  runs = List.filled_by(20, _ => 1 + rng.below(12))
+  var edges = tangle(edit rng, runs)
+  for edit edge in edges {
+    if edge.from >= edge.to or rng.below(3) == 0 {
+      low = rng.below(2)
+      edge = Edge { ..edge, start: Int.max_value(), open: model.Range { low, word: "{low}.." } }
+    }
+  }
+
+  with_tool(() => {
+    outcome = run_command("--fill", input: model.input_for(edges))
+    expect outcome.exit_code == 0
+
+    numbers =
+      outcome.stdout.lines().map(line => line.cut_last(' ').1?.to_int() else panic("{line}"))
+    chosen = List.filled_by(edges.size, at => Edge { ..edges[at], start: numbers[at], open: none })
+    expect model.can_finish(chosen, runs)
+    for index, edge in edges {
+      low = edge.open?.low else edge.start
+      expect low <= numbers[index] <= edge.start
+      expect numbers[index] == low
+        or not could_start_with(edges, chosen, runs, index, numbers[index] - 1)
+    }
+  })
+}

@@ -61,6 +61,8 @@ pub fn Pipeline.new(take names: List<Text>, take queues: List<Queue>) -> Pipelin
   Pipeline { names, queues, queues_at }
 }
 
+pub fn Pipeline.set_start(edit self, index: Size, start: Count) { @queues[index].start = start }
+
 fn Pipeline.flow(self) -> graph.Graph {
   edges = @queues.map(queue => (Int(queue.producer), Int(queue.consumer)))
   graph.Graph.from_edges(@names.size, edges) else panic("over 2^30 stages or queues")

@@ -1,6 +1,8 @@
 // Chooses a number for each open start.
+import ./balance { Balanced }
+import ./clusters { Clusters }
 import ./draft { Draft }
-import ./pipeline { Count, Pipeline }
+import ./pipeline { Count, Pipeline, Queue, Stage }
 import ./verdict { Runnable }
 
 // More items never cause a stall, so while one start is chosen, the later ones stay at their
@@ -11,11 +13,15 @@ pub fn choose(draft: Draft, take highest: Runnable) -> Runnable {
 
   if draft.open_starts.is_empty() { return highest }
 
+  clusters = Clusters.of(draft.highest)
   var queues = copy draft.highest.queues
   for index, queue in draft.highest.queues {
     open = draft.open_starts.get(queue.line) else continue
-    so_far = Pipeline(copy draft.highest.names, copy queues)
-    queues[index].start = fewest_items(so_far, index, open.low)
+    queues[index].start = if clusters.of_queue[index] is some(cluster) {
+      fewest_items(queues, clusters.members[cluster], index, open.low)
+    } else {
+      open.low
+    }
   }
 
   :runnable(chosen) = verdict.judge(Pipeline(draft.highest.names, queues))
@@ -23,19 +29,44 @@ pub fn choose(draft: Draft, take highest: Runnable) -> Runnable {
   chosen
 }
 
-// Returns the fewest items, from `low` up to those it has, with which the queue causes no stall.
-fn fewest_items(pipeline: Pipeline, index: Size, low: Count) -> Count {
-  var least = low, enough = pipeline.queues[index].start
+// Returns the fewest items, from `low` up to those it has, with which the queue at `index` doesn't
+// stall its cluster.
+fn fewest_items(queues: [Queue], cluster: [Size], index: Size, low: Count) -> Count {
+  at = cluster.find(index) else panic("a queue is in its own cluster")
+  var trial = balance.solve(excerpt(queues, cluster)) catch _ {
+    panic("a part of a balanced pipeline couldn't be balanced")
+  }
+
+  // A queue can't run short if it starts with all that a schedule takes from it.
+  queue = trial.pipeline.queues[at]
+  all_taken = i128(queue.consumes) * trial.runs[queue.consumer]
+  var least = low, enough = Int(min(all_taken, queue.start))
+
+  // Many queues need no more than their lowest, so that's tried first.
+  var guess = low
   while least < enough {
+    trial.set_start(at, guess)
+    if verdict.stall_in_loops(copy trial) is none { enough = guess } else { least = guess + 1 }
     guess = least + (enough - least) / 2
-    var queues = copy pipeline.queues
-    queues[index].start = guess
-    if verdict.judge(Pipeline(copy pipeline.names, queues)) is :stalled(_) {
-      least = guess + 1
-    } else {
-      enough = guess
-    }
   }
 
   least
+}
+
+// Returns a pipeline of just these queues, with their stages numbered afresh and left unnamed.
+fn excerpt(queues: [Queue], indexes: [Size]) -> Pipeline {
+  var numbers = Map<Stage, Stage>(), kept = List<Queue>()
+  for index in indexes {
+    queue = queues[index]
+    producer = number_of(queue.producer, edit numbers)
+    consumer = number_of(queue.consumer, edit numbers)
+    kept.push(Queue { ..queue, producer, consumer })
+  }
+
+  Pipeline(List.filled(numbers.size, ""), kept)
+}
+
+fn number_of(stage: Stage, edit numbers: Map<Stage, Stage>) -> Stage {
+  next = numbers.size
+  numbers.get_or_insert(stage, next)
 }

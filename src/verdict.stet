@@ -93,15 +93,36 @@ fn find_stall(balanced: Balanced) -> Stall? {
     panic("a part of a balanced pipeline couldn't be balanced")
   }
 
+  if stall_in_loops(loops) is some(found) { return found }
+
+  prove every order: Order {
+    if is_schedule(only_loops, order.stages) { has_schedule(balanced.pipeline) }
+  } by {
+    liveness.loops_decide(balanced, ranks, only_loops, order.stages)
+  }
+
+  none
+}
+
+// Plays a pipeline through its whole schedule, so it's for one whose queues are all on loops.
+pub fn stall_in_loops(take loops: Balanced) -> Stall? {
+  claim if result is some(found) {
+    every queue in found.queues { (old loops).pipeline.queues.has(queue) }
+  }
+
+  claim if result is none { has_schedule((old loops).pipeline) }
+
   // Whenever the steps have doubled, a fraction of their work goes to giving every stage a turn.
-  steps_per_round = 8 * (only_loops.names.size + only_loops.queues.size)
+  steps_per_round = 8 * (loops.pipeline.names.size + loops.pipeline.queues.size)
+  spec pipeline = loops.pipeline
   var scheduler = Scheduler.with_any_room(loops), steps = 0, round_count = 1
   loop {
-    invariant scheduler.progress.balanced.pipeline == only_loops
+    invariant scheduler.progress.balanced.pipeline == pipeline
 
     step = scheduler.next() catch found { return found }
     if step is none {
-      proof liveness.loops_decide(balanced, ranks, only_loops, scheduler.progress.order)
+      spec played = Order { stages: scheduler.progress.order }
+      prove is_schedule(pipeline, played.stages)
       return none
     }
 

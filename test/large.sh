@@ -63,3 +63,30 @@ expect_same "$(awk '/^  / { runs[$1] += NF == 2 ? substr($2, 2) : 1 } END { prin
 # A schedule that could never be held in memory starts to print at once.
 echo 'a 1000000000000000003 -> 1000000000000000009 b' > in
 expect_same "$("$PROGRAM" in | head -n 7 | tail -n 2 | tr -d '\n')" '  a x2  b'
+
+# Prints $1 loops of ten stages, each closed by a queue with the start $3. Each loop is fed by the
+# one before it if $2 is 0, and shares a stage with it if $2 is 1.
+loops() {
+  awk -v n="$1" -v shares="$2" -v start="$3" 'BEGIN {
+    for (i = 0; i < n; i++) {
+      first = shares && i > 0 ? "s" (i - 1) ".1" : "s" i ".0"
+      if (!shares && i > 0) print "s" (i - 1) ".1 1 -> 1", first
+      for (j = 1; j < 9; j++) print (j == 1 ? first : "s" i "." (j - 1)), "1 -> 1 s" i "." j
+      print "s" i ".8 1 -> 1000000000000 s" i ".9"
+      print "s" i ".9 1000000000000 -> 1", first, "start", start
+    }
+  }'
+}
+
+# Open starts cost what their own loops do, however many others there are.
+for count in 100 10000; do
+  for shares in 0 1; do
+    loops $count $shares auto > in
+    timeout 60 "$PROGRAM" --fill in > out
+    loops $count $shares 1000000000000 | cmp - out
+  done
+done
+
+{ chain 200000 '1 -> 1'; echo 's200000 1 -> 1 s0 start auto'; } > in
+expect_exit 0
+expect_same "$(tail -n 1 out)" '  line 200001: s200000 1 -> 1 s0 start 1'
