@@ -523,6 +523,16 @@ test "a trillion items are worked out at once" with scenarios {
   })
 }
 
+test "a start that would stall only after a trillion steps doesn't delay the search"
+    with scenarios {
+  n = 1_000_000_000_000
+  others = "b 1 -> 1 a start 1\nb 1 -> {2 * n} c\nc {2 * n} -> 1 a start {n}\n"
+  with_tool(() => {
+    expect run_command("--fill", input: "a 1 -> 1 b start auto\n{others}")
+      == CommandResult { stdout: "a 1 -> 1 b start {n}\n{others}" }
+  })
+}
+
 test "--fill reports each fault just as the command does without it" with scenarios {
   (input, code) = each(
     ("a 1 -> 1 a start auto\na 1 -> 1 b start ..8", 2),

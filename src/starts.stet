@@ -3,6 +3,7 @@ import ./balance { Balanced }
 import ./clusters { Clusters }
 import ./draft { Draft }
 import ./pipeline { Count, Pipeline, Queue, Stage }
+import ./schedule { Scheduler }
 import ./verdict { Runnable }
 
 // More items never cause a stall, so while one start is chosen, the later ones stay at their
@@ -42,15 +43,30 @@ fn fewest_items(queues: [Queue], cluster: [Size], index: Size, low: Count) -> Co
   all_taken = i128(queue.consumes) * trial.runs[queue.consumer]
   var least = low, enough = Int(min(all_taken, queue.start))
 
-  // Many queues need no more than their lowest, so that's tried first.
-  var guess = low
+  // Many queues need no more than their lowest. But far too few items can circle a loop trillions
+  // of times before it stalls, so this try is brief, and the search comes down from above.
+  trial.set_start(at, low)
+  if finishes_soon(trial) { return low }
+
   while least < enough {
+    guess = least + (enough - least) / 2
     trial.set_start(at, guess)
     if verdict.stall_in_loops(copy trial) is none { enough = guess } else { least = guess + 1 }
-    guess = least + (enough - least) / 2
   }
 
   least
+}
+
+// Returns whether a few steps for each stage make a whole schedule. If not, there may still be one.
+fn finishes_soon(take loops: Balanced) -> Bool {
+  most_steps = 8 * loops.runs.size
+  var scheduler = Scheduler.with_any_room(loops)
+  for _ in 0..most_steps {
+    step = scheduler.next() catch _ { return false }
+    if step is none { return true }
+  }
+
+  false
 }
 
 // Returns a pipeline of just these queues, with their stages numbered afresh and left unnamed.
