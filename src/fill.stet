@@ -7,7 +7,11 @@ pub fn filled(input: [u8], draft: Draft, chosen: Pipeline) -> List<u8> {
   claim result == with_numbers(input, draft, chosen)
 
   var output = List<u8>(), copied = 0
-  for queue in chosen.queues {
+  for done, queue in chosen.queues {
+    invariant copied >= 0 and every end in copied..=input.size {
+      output + input[copied..end] == rewritten(input, end, draft, chosen, done)
+    }
+
     open = draft.open_starts.get(queue.line) else continue
     output.extend(input[copied..open.offset])
     output.extend("{queue.start}")

@@ -1,6 +1,6 @@
 import cli
 import io
-import ./draft { Draft }
+import ./draft { Draft, highest_decides }
 import ./fill
 import ./meaning { has_schedule, needs_too_many_runs, rates_match }
 import ./parse
@@ -92,6 +92,7 @@ fn main() -> u8 {
   options = cli.read<Options>("balance") catch e { return cli.report(e) }
   input = read_input(options.file) catch e { return complain(:bad_input, "{e}") }
   draft = parse.draft_from(input) catch e { return complain(:bad_input, e.message()) }
+  proof highest_decides(draft)
   runnable = match verdict.judge(draft.highest) {
     :runnable(found) => starts.choose(draft, found)
     :mismatched(found) => return complain(:mismatched, report.mismatch(draft, found))

@@ -1,9 +1,14 @@
 // Chooses a number for each open start.
+part proofs/starts
+
 import ./balance { Balanced }
 import ./clusters { Clusters }
-import ./draft { Draft }
+import ./draft { Draft, spares_earlier }
+import ./meaning { Order, has_schedule, is_schedule, never_starves }
 import ./pipeline { Count, Pipeline, Queue, Stage }
+import ./repeats
 import ./schedule { Scheduler }
+import ./stall { Stall }
 import ./verdict { Runnable }
 
 // More items never cause a stall, so while one start is chosen, the later ones stay at their
@@ -17,12 +22,21 @@ pub fn choose(draft: Draft, take highest: Runnable) -> Runnable {
   clusters = Clusters.of(draft.highest)
   var queues = copy draft.highest.queues
   for index, queue in draft.highest.queues {
-    open = draft.open_starts.get(queue.line) else continue
-    queues[index].start = if clusters.of_queue[index] is some(cluster) {
+    invariant is_chosen_up_to(draft, queues, index) and is_best_so_far(draft, queues, index)
+
+    open = draft.open_starts.get(queue.line) else {
+      proof next_choice_is_best(draft, queues, index, queue.start)
+      continue
+    }
+
+    start = if clusters.of_queue[index] is some(cluster) {
       fewest_items(queues, clusters.members[cluster], index, open.low)
     } else {
       open.low
     }
+
+    proof next_choice_is_best(draft, queues, index, start)
+    queues[index].start = start
   }
 
   :runnable(chosen) = verdict.judge(Pipeline(draft.highest.names, queues))
@@ -33,8 +47,11 @@ pub fn choose(draft: Draft, take highest: Runnable) -> Runnable {
 // Returns the fewest items, from `low` up to those it has, with which the queue at `index` doesn't
 // stall its cluster.
 fn fewest_items(queues: [Queue], cluster: [Size], index: Size, low: Count) -> Count {
+  claim result == low or (low < result <= queues[index].start and needs(queues, index, result))
+
   at = cluster.find(index) else panic("a queue is in its own cluster")
-  var trial = balance.solve(excerpt(queues, cluster)) catch _ {
+  (loops, stages) = excerpt(queues, cluster)
+  var trial = balance.solve(loops) catch _ {
     panic("a part of a balanced pipeline couldn't be balanced")
   }
 
@@ -49,9 +66,21 @@ fn fewest_items(queues: [Queue], cluster: [Size], index: Size, low: Count) -> Co
   if finishes_soon(trial) { return low }
 
   while least < enough {
+    invariant enough <= queues[index].start
+    invariant least == low or (low < least <= enough and needs(queues, index, least))
+    invariant are_copies(trial.pipeline.queues, queues, cluster, stages)
+    invariant every other, position in cluster {
+      other == at or trial.pipeline.queues[other].start == queues[position].start
+    }
+
     guess = least + (enough - least) / 2
     trial.set_start(at, guess)
-    if verdict.stall_in_loops(copy trial) is none { enough = guess } else { least = guess + 1 }
+    if verdict.stall_in_loops(copy trial) is some(found) {
+      proof stall_shows_need(queues, cluster, stages, trial.pipeline.queues, at, found)
+      least = guess + 1
+    } else {
+      enough = guess
+    }
   }
 
   least
@@ -69,20 +98,36 @@ fn finishes_soon(take loops: Balanced) -> Bool {
   false
 }
 
-// Returns a pipeline of just these queues, with their stages numbered afresh and left unnamed.
-fn excerpt(queues: [Queue], indexes: [Size]) -> Pipeline {
-  var numbers = Map<Stage, Stage>(), kept = List<Queue>()
-  for index in indexes {
+// Returns a pipeline of just these queues, with their stages numbered afresh and left unnamed, and
+// the number that each of its stages had before.
+fn excerpt(queues: [Queue], indexes: [Size]) -> (Pipeline, List<Stage>) {
+  claim are_copies(result.0.queues, queues, indexes, result.1)
+  claim every at, index in indexes { result.0.queues[at].start == queues[index].start }
+
+  var numbering = Numbering {}, copies = List<Queue>()
+  for done, index in indexes {
+    invariant are_copies(copies, queues, indexes[..done], numbering.stages)
+    invariant every at in 0..done { copies[at].start == queues[indexes[at]].start }
+
     queue = queues[index]
-    producer = number_of(queue.producer, edit numbers)
-    consumer = number_of(queue.consumer, edit numbers)
-    kept.push(Queue { ..queue, producer, consumer })
+    producer = numbering.number_of(queue.producer)
+    consumer = numbering.number_of(queue.consumer)
+    copies.push(Queue { ..queue, producer, consumer })
   }
 
-  Pipeline(List.filled(numbers.size, ""), kept)
+  (Pipeline(List.filled(numbering.stages.size, ""), copies), numbering.stages)
 }
 
-fn number_of(stage: Stage, edit numbers: Map<Stage, Stage>) -> Stage {
-  next = numbers.size
-  numbers.get_or_insert(stage, next)
+// Numbers stages in the order that they're met.
+type Numbering { stages: List<Stage> = [], numbers: Map<Stage, Stage> = Map() }
+  claim every stage, number in @numbers { number < @stages.size and @stages[number] == stage }
+
+fn Numbering.number_of(edit self, stage: Stage) -> Stage {
+  claim result < @stages.size and @stages[result] == stage
+  claim @stages == old @stages or @stages == old @stages + [stage]
+
+  if @numbers.get(stage) is some(number) { return number }
+  @numbers[stage] = @stages.size
+  @stages.push(stage)
+  @stages.size - 1
 }
