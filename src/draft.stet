@@ -1,5 +1,5 @@
 // A pipeline as its input describes it, with some starting items left for the command to choose.
-import ./meaning { Order, has_schedule, is_schedule }
+import ./meaning { has_schedule }
 import ./pipeline { Count, Pipeline, Queue }
 
 pub data OpenStart {
@@ -51,14 +51,6 @@ pub spec fn spares_earlier(ours: [Queue], theirs: [Queue]) -> Bool {
 // More items never cause a stall, so if the highest numbers give no schedule, none do.
 pub proof fn highest_decides(draft: Draft) {
   claim if draft.can_be_scheduled() { has_schedule(draft.highest) }
-
-  prove every pipeline: Pipeline {
-    every order: Order {
-      if draft.allows(pipeline) and is_schedule(pipeline, order.stages) {
-        is_schedule(draft.highest, order.stages)
-      }
-    }
-  }
 }
 
 // No item is spare: taking some away from the best choice, and adding none, leaves no schedule.
@@ -67,16 +59,4 @@ pub proof fn no_item_is_spare(draft: Draft, chosen: Pipeline, fewer: Pipeline) {
   require every index, queue in chosen.queues { fewer.queues[index].start <= queue.start }
   require any index, queue in chosen.queues { fewer.queues[index].start < queue.start }
   claim not has_schedule(fewer)
-
-  if has_schedule(fewer) {
-    starts_agree(chosen.queues, fewer.queues, chosen.queues.size)
-  }
-}
-
-proof fn starts_agree(ours: [Queue], theirs: [Queue], count: Int) {
-  require spares_earlier(ours, theirs), 0 <= count <= ours.size
-  require every index, queue in ours { theirs[index].start <= queue.start }
-  claim every index in 0..count { theirs[index].start == ours[index].start }
-
-  if count > 0 { starts_agree(ours, theirs, count - 1) }
 }

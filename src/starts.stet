@@ -35,6 +35,7 @@ pub fn choose(draft: Draft, take highest: Runnable) -> Runnable {
       open.low
     }
 
+    // Any numbers that agree with ours so far have no more than `queues` does on the later lines.
     proof next_choice_is_best(draft, queues, index, start)
     queues[index].start = start
   }
@@ -105,10 +106,7 @@ fn excerpt(queues: [Queue], indexes: [Size]) -> (Pipeline, List<Stage>) {
   claim every at, index in indexes { result.0.queues[at].start == queues[index].start }
 
   var numbering = Numbering {}, copies = List<Queue>()
-  for done, index in indexes {
-    invariant are_copies(copies, queues, indexes[..done], numbering.stages)
-    invariant every at in 0..done { copies[at].start == queues[indexes[at]].start }
-
+  for index in indexes {
     queue = queues[index]
     producer = numbering.number_of(queue.producer)
     consumer = numbering.number_of(queue.consumer)

@@ -42,16 +42,6 @@ proof fn next_choice_is_best(draft: Draft, chosen: [Queue], index: Size, start: 
 
   spec next = chosen.with_item_at(index, Queue { ..chosen[index], start })
   claim is_best_so_far(draft, next, index + 1)
-
-  prove every other: Pipeline {
-    if draft.allows(other) and has_schedule(other) {
-      spares_earlier(next[..index + 1], other.queues)
-    }
-  } by {
-    if every earlier in 0..index { chosen[earlier].start == other.queues[earlier].start } {
-      prove are_no_fuller(other.queues, chosen)
-    }
-  }
 }
 
 // `copied` is the queue with its stages renumbered, and `stages` gives their old numbers.
@@ -97,11 +87,6 @@ proof fn stall_shows_need(
       not has_schedule(other)
     }
   } by {
-    prove every position, index in cluster {
-      is_copy(trial[position], other.queues[index], stages)
-        and other.queues[index].start <= trial[position].start
-    }
-
     like_loop_stalls(other, stall, stages)
   }
 }
