@@ -1,7 +1,7 @@
 # Notes
 
 ## Open questions
-None.
+- **Should `--fill` be quick even where the loops' schedule has trillions of steps?** The ticket says that a large number mustn't mean a long wait, and also that steps have no limit and some shapes are slow. Here the wait follows the steps and not the numbers, so `--fill` is as slow as the check of the filled-in file. README.md lists those shapes.
 
 ## Rules that always hold
 1. After one full schedule, every queue holds exactly what it started with.

@@ -1,6 +1,6 @@
 # balance
 
-A command that works out how often each stage of a fixed-rate pipeline must run, builds a repeating schedule, and sizes the queues. If there's no schedule, it shows the mismatched rates or the stalled loop that prevents one.
+A command that works out how often each stage of a fixed-rate pipeline must run, builds a repeating schedule, and sizes the queues. It can work out the starting items too. If there's no schedule, it shows the mismatched rates or the stalled loop that prevents one.
 
 Build it with `stet build -o balance`. Then run `./balance FILE`, or give it the pipeline on standard input.
 
@@ -26,6 +26,28 @@ Write a line for each queue: `PRODUCER ADDS -> TAKES CONSUMER`, and then `start 
 
 Run the schedule from top to bottom, and repeat it. `x4` means four runs in a row. A queue's size is the most that it ever holds. examples/shuttle.txt is a larger pipeline.
 
+## Having the starting items worked out
+Mark each queue that may hold starting items with an *open start*, which is one word in place of the number:
+
+| Write | To allow |
+|-|-|
+| `start LOW..HIGH` | any number from LOW to HIGH, both included, as in `2..8` or `3..3` |
+| `start LOW..` | LOW or more, up to 2^63 - 1 |
+| `start auto` | the same as `0..` |
+
+Anything else, such as `..8` or `5..3`, is refused. A stage may still be named `auto`.
+
+The open starts are taken in line order. Each gets the fewest items in its range that still allow a schedule, given the numbers already chosen and any numbers in the later ranges. So earlier lines are spared first, and a queue that's on no loop gets its LOW. The total needn't be the smallest. A plain or absent start never changes.
+
+The command prints what it would with those numbers written in, and then lists them:
+
+    $ sed 's/start 4/start auto/' examples/mapping.txt | ./balance | tail -n 3
+
+    Chosen starts
+      line 2: mapper 4 -> 1 lidar start 4
+
+With `--fill`, it prints the input itself instead, with each open start's word replaced by its number. Every other byte stays, and faults are reported as usual. No file is written, so to keep the numbers, send them to a new one: `./balance --fill draft.txt > pipeline.txt`.
+
 ## Faults
 A fault goes to standard error, and nothing goes to standard output.
 
@@ -36,6 +58,7 @@ A fault goes to standard error, and nothing goes to standard output.
         mapper never runs: it needs 4, and the queue holds 3
       line 2: mapper 4 -> 1 lidar start 3
         lidar can't get past run 3: it needs 1, and the queue holds 0
+    Write "start auto" on one of these lines to have the number worked out.
 
     $ sed 's/mapper 4/mapper 3/' examples/mapping.txt | ./balance
     balance: mismatched rates between mapper and lidar
@@ -44,21 +67,37 @@ A fault goes to standard error, and nothing goes to standard output.
     But this one needs 1 run of mapper for every 4 of lidar:
       line 1: lidar 1 -> 4 mapper
 
+An open start never mends mismatched rates or too many runs. A report quotes it as you wrote it, and a stall's counts are taken with every open start at its highest. Only a stalled loop with no open start gets the last line about `start auto`.
+
 | Exit code | Meaning |
 |-|-|
-| 0 | The schedule was printed. |
+| 0 | The schedule, or with `--fill` the input, was printed. |
 | 2 | The command line or the input is wrong, or the file can't be read. |
 | 3 | The rates are mismatched. No starting items would help. |
-| 4 | A loop stalls. The rates match, and it needs more starting items. |
+| 4 | A loop stalls, even with every open start at its highest. The rates match, and it needs more starting items. |
 | 5 | The rates match, but a stage would run 2^63 times or more in one schedule. |
 | 101 | The output couldn't be written, or one of the program's own checks failed. |
 | 102 | Memory ran out. |
 | 141 | The reader of the output left early, as `head` does. Nothing is reported. |
 
-## What's proved
-These hold for every pipeline, as it stands once it has been read. The claims on `main` and `judge` state them, in the terms of src/meaning.stet and src/printout.stet.
+## What's slow
+There's no limit on a pipeline's size, on a schedule's length or on the steps that are tried. Large numbers alone cost little: `a 1 -> 1000000000000 b` with an `auto` queue back is answered at once, and so are 1,000 stages in 100 small loops that each have an open start. These shapes are slow:
+- **A long schedule** is printed in full, as it's found. The runs come first, so you can see that and stop it.
+- **Loops whose own schedule is long** are played through before anything is printed, even by `--fill`, at about ten million steps a second. `a 1000000000039 -> 1000000000061 b` with a barely stocked queue back takes hours. So does a loop that passes one item round a trillion times, for each run of another loop that it shares a stage with. An open start on such a loop can multiply the wait by 10 or more, since each number that's tried plays it again.
+- **Many open starts on loops that share queues** cost their number times the size of those loops. A ring of 1,000 queues that are all `auto` takes half a second, and one of 10,000 takes a minute.
+- **Rates that keep multiplying** cost the square of the chain's length. 20,000 queues take 0.5 GB at `1000 -> 1001`, and 3 GB at the largest rates, before exit 5.
+- **A long chain where each stage has a bypass that has to grow** costs the square too. 100,000 stages take 40 s.
 
-When the command answers a pipeline with exit code 0, it has printed the runs, the steps and the sizes, and nothing else, and:
+## What's proved
+These hold for every pipeline, as it stands once it has been read. The claims on `main` and `judge` state them, in the terms of src/meaning.stet, src/draft.stet, src/printout.stet and src/fill.stet.
+
+When the command answers a pipeline with exit code 0:
+- Each open start got a number within its range, nothing else was changed, and those numbers give a schedule.
+- Any other numbers in the ranges that give a schedule have more items on the first line where they differ. So no item is spare: one fewer on any open start that's above its LOW leaves no schedule.
+
+With `--fill`, it has printed the input with those numbers in place of the words that were read as open starts, and every other byte as it was. Finding where those words are is only tested.
+
+Otherwise it has printed the runs, the steps, the sizes and any chosen starts, and nothing else, and with the chosen numbers:
 - The numbers of runs balance every queue. Each is at least 1, and no solution runs any stage less often.
 - Following the printed steps runs each stage that often, and leaves every queue with exactly what it started with.
 - No stage runs without enough input.
@@ -66,7 +105,7 @@ When the command answers a pipeline with exit code 0, it has printed the runs, t
 
 A fault prints a message to standard error and nothing to standard output, and its exit code is true:
 - 3: no numbers of runs, however large, balance the rates.
-- 4: the rates balance, but no order of runs is a schedule. No order takes the loop's stages further than the runs that were found for the report.
+- 4: the rates balance, but no order of runs is a schedule, whatever numbers the open starts get within their ranges. With the highest, no order takes the loop's stages further than the runs that were found for the report.
 - 5: the rates balance, but every solution runs some stage 2^63 times or more.
 
 Printing only begins for a pipeline that has a schedule, and no stall can turn up after that. The only other codes that `main` returns for a pipeline are 101 and 141, after a write has failed. It's only 141 if the reader left, and nothing more is written to standard output after either.
@@ -81,10 +120,12 @@ Some of the proofs rely on these checks. One that failed would be a bug, and wou
 - The two routes of a reported mismatch join up, and disagree.
 - Each stage of a reported stall lacks input from the one before it.
 - The graph library put the loops in order from upstream to downstream.
+- The numbers chosen for the open starts give a schedule. The whole pipeline is judged again with them.
 - Each step runs a stage, and the schedule ends only when every stage has had its runs. Of the checks in this list, only these and the stall's could fail after printing has begun.
 
 ## What's only tested
-- Reading the input, with no queue lost or changed, and the wording and numbers of a fault's report.
+- Reading the input, with no queue or range lost or changed, and the wording and numbers of a fault's report.
+- That open starts give the very same steps and sizes as their numbers written in.
 - That the queues named in a fault's report show that fault by themselves.
 - That the program always reaches an answer: no check fails, no sum overflows, and the choice of steps comes to an end.
 - That a stall which a few runs reach is reported promptly, even beside a loop with a very long schedule.
@@ -92,4 +133,4 @@ Some of the proofs rely on these checks. One that failed would be a bug, and wou
 - That the sizes are small. Where only one route joins any two stages, whichever way the queues point, no schedule could use a smaller one.
 - That a full disk or a closed pipe is noticed, and that output which is cut short is the start of the whole.
 
-The tests compare the whole command with a slow model on generated pipelines of up to 20 stages, and start schedules whose runs and rates reach 2^63 - 1. They also run it on 200,000 stages and on a schedule of two million steps.
+The tests compare the whole command with a slow model on generated pipelines of up to 20 stages, with and without open starts, and start schedules whose runs and rates reach 2^63 - 1. They also run it on 200,000 stages, on 10,000 loops with open starts and on a schedule of two million steps.

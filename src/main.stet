@@ -16,6 +16,16 @@ import ./verdict
 //
 //   lidar 1 -> 4 mapper           a run of lidar adds 1 item, and a run of mapper takes 4
 //   mapper 4 -> 1 lidar start 4   this queue starts with 4 items
+//
+// To have the starting items worked out, write an open start in place of the number:
+//
+//   start 2..8   any number from 2 to 8
+//   start 2..    2 or more, up to 2^63 - 1
+//   start auto   the same as 0..
+//
+// In line order, each open start gets the fewest items that still allow a schedule, so earlier
+// lines are spared first. The numbers are listed last, under "Chosen starts". A stall is only
+// reported if the pipeline stalls with every open start at its highest.
 data Options {
   file: cli.FileOrDash?,
   fill: Bool,  // print the input itself, with each open start replaced by its number

@@ -595,3 +595,11 @@ test "no item is spare in a tangle of 20 stages with many open starts" (seed: u6
     }
   })
 }
+
+test "the help explains open starts and --fill" with scenarios {
+  topic = each("start 2..8", "start 2.. ", "start auto", "Chosen starts", "--fill")
+  with_tool(() => {
+    outcome = run_command("--help")
+    expect outcome.exit_code == 0 and outcome.stdout.contains(topic)
+  })
+}
