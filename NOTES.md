@@ -1,7 +1,7 @@
 # Notes
 
 ## Open questions
-- **Should `--fill` be quick even where the loops' schedule has trillions of steps?** The ticket says that a large number mustn't mean a long wait, and also that steps have no limit and some shapes are slow. Here the wait follows the steps and not the numbers, so `--fill` is as slow as the check of the filled-in file. README.md lists those shapes.
+- **What should `--together` do when a loop has too few items for the batch?** With `track 1 -> 1 detect start 1` and a queue back, `detect` can't run twice in a row in any order, and the ticket doesn't say what happens then. Forcing the batch would break rule 2, raising a start would break rule 10 or 13, and a fault would break rule 7. So the command prints the schedule that it would without the option, says why on standard error, and exits with 0. Would you rather have a new fault, or several smaller batches?
 
 ## Rules that always hold
 1. After one full schedule, every queue holds exactly what it started with.
@@ -16,6 +16,8 @@
 10. The numbers chosen for open starts lie within their ranges and give a schedule. A plain or absent start never changes.
 11. In line order, each open start gets the fewest items that allow a schedule, given the earlier choices and any numbers within the later ranges. So no item is spare: one fewer on any open start that's above its LOW stalls the pipeline.
 12. `--fill` changes no byte of the input but the open starts' words.
+13. `--together` never changes how often a stage runs, or a chosen start.
+14. With `--together`, all of that stage's runs are one line of the schedule, if any schedule has them in a row. If none does, the command says so.
 
 ## Other rules
 - A line ends with LF or CR LF. Another kind of line break within it, such as a CR alone or U+2028, is refused even in a comment, where it could hide a queue.
@@ -23,11 +25,13 @@
 - A rate is from 1 to 2^63 - 1, and starting items are from 0 to 2^63 - 1. Input with no queues is refused.
 - An open start is one word: `LOW..HIGH`, `LOW..` or `auto`, in lower case. LOW and HIGH are written like any starting items, and LOW may equal HIGH but not exceed it.
 - A run takes its inputs and then adds its outputs, and runs don't overlap.
-- Sizes are safe, but needn't be the least. Small queues are preferred to a short schedule.
+- Sizes are safe, but needn't be the least. Small queues are preferred to a short schedule, also around a stage that's run together.
 - A stage may feed itself, and two stages may share several queues, which are told apart by their lines.
 - Parts of a pipeline that no queue connects are balanced separately, and share one schedule.
-- Only one fault is reported. A mistake in the input comes first, then mismatched rates, then too many runs, and then a stalled loop.
+- Only one fault is reported. A mistake in the input comes first, then a name after `--together` that the input doesn't have, then mismatched rates, then too many runs, and then a stalled loop.
 - Faults are judged with every open start at its highest. A report quotes an open start as it was written, and a stalled loop that has none gets a last line that suggests `start auto`, even if other lines have open starts.
+- A batch lies within one pass of the schedule. Runs at its end and at its start don't count as being in a row.
+- The warning about a batch that a loop rules out comes before the output. It quotes the first of the stage's input queues that can't gather enough, and `--fill` never gives it.
 - Stages are listed in the order that they're first named, and queues in the order of their lines. The same input always gives the same output.
 - There's no limit on a pipeline's size, on the steps that are tried or on a schedule's length. Only runs of one stage in a row are folded into a line. A schedule is printed as it's found, in memory that doesn't grow with it.
 - Before anything is printed, even by `--fill`, each loop is played through its own shortest schedule. So a loop that takes billions of steps delays the answer by minutes or more. It doesn't hold up the report of a stall that's reached in a few rounds, in each of which every stage runs as far as it can.
