@@ -4,6 +4,8 @@
 // other end of that queue, which may wait for another, and the first one that's free runs. If the
 // waits come round in a circle and one of them is for room, that queue is given more. If they're
 // all for input, the loop has stalled. This is Parks's method for process networks.
+//
+// A stage whose runs are kept together waits until it has input and room for all of them.
 import ./balance { Balanced }
 import ./meaning { has_schedule, level, then_run }
 import ./pipeline { Queue, Stage }
@@ -19,11 +21,13 @@ data Wait { stage: Stage, queue: Size }
 // Gives out a schedule a step at a time, since a few lines of input can call for billions.
 pub type Scheduler { pub readonly progress: Progress, policy: Policy }
 
-// Starts each queue with the least room that any schedule could need.
-pub fn Scheduler.new(take balanced: Balanced) -> Scheduler {
+// Starts each queue with the least room that any schedule could need. If a stage is given, all its
+// runs make one step, and its loops have to allow that.
+pub fn Scheduler.new(take balanced: Balanced, together: Stage? = none) -> Scheduler {
   claim result.progress.balanced == balanced and result.progress.order.size == 0
 
-  policy = Policy(balanced, balanced.pipeline.queues.map(least_room))
+  room = balanced.pipeline.queues.map(queue => least_room(queue, balanced, together))
+  policy = Policy(balanced, room, together)
   Scheduler { progress: Progress(balanced), policy }
 }
 
@@ -31,7 +35,7 @@ pub fn Scheduler.new(take balanced: Balanced) -> Scheduler {
 pub fn Scheduler.with_any_room(take balanced: Balanced) -> Scheduler {
   claim result.progress.balanced == balanced
 
-  policy = Policy(balanced, List.filled(balanced.pipeline.queues.size, i128.max_value()))
+  policy = Policy(balanced, List.filled(balanced.pipeline.queues.size, i128.max_value()), none)
   Scheduler { progress: Progress(balanced), policy }
 }
 
@@ -71,6 +75,10 @@ pub fn Scheduler.next(edit self) -> Step? {
 
     ran = @progress.run(stage, @policy.runs_with_room(@progress, stage))
     if ran == 0 { panic("a stage was chosen that couldn't run") }
+    if stage == @policy.together and ran != @progress.balanced.runs[stage] {
+      panic("a batch was split")
+    }
+
     proof runs_add_up(old @progress.order, stage, times, ran)
     times += ran
     @policy.cleared[stage] = 0
@@ -89,13 +97,34 @@ proof fn runs_add_up(order: [Stage], stage: Stage, first: Int, more: Int) {
 
 // A queue's level only moves by multiples of the gcd of its rates. Every schedule takes it to the
 // highest such level that's still too low for the consumer, or else above it, and then adds to it.
-fn least_room(queue: Queue) -> i128 {
-  unit = queue.produces.gcd(queue.consumes)
-  highest_short = i128(queue.consumes) - unit + queue.start % unit
-  max(highest_short + queue.produces, queue.start)
+fn least_room(queue: Queue, balanced: Balanced, together: Stage?) -> i128 {
+  adds = portion(queue, queue.producer, balanced, together)
+  takes = portion(queue, queue.consumer, balanced, together)
+
+  // A batch moves all of a schedule's items, which is a multiple of the other end's rate.
+  unit = if queue.producer == together or queue.consumer == together {
+    Int(min(adds, takes))
+  } else {
+    queue.produces.gcd(queue.consumes)
+  }
+
+  highest_short = takes - unit + queue.start % unit
+  max(highest_short + adds, queue.start)
+}
+
+// Returns how many items the stage has to add to the queue, or take from it, in one go. Even in a
+// batch, its own queue only needs enough for one run, which puts that back.
+fn portion(queue: Queue, stage: Stage, balanced: Balanced, together: Stage?) -> i128 {
+  rate = i128(if stage == queue.consumer { queue.consumes } else { queue.produces })
+  if stage == together and queue.producer != queue.consumer {
+    rate * balanced.runs[stage]
+  } else {
+    rate
+  }
 }
 
 type Policy {
+  together: Stage?,         // the stage that makes all its runs in one batch
   room: List<i128>,         // for each queue
   goals: List<Stage>,       // the stages to finish, last first
   waits: List<Wait>,        // each waits for the stage of the next
@@ -105,9 +134,10 @@ type Policy {
 }
 
 // Downstream stages are finished first, so that items are pulled through and don't sit in queues.
-fn Policy.new(balanced: Balanced, take room: List<i128>) -> Policy {
+fn Policy.new(balanced: Balanced, take room: List<i128>, together: Stage?) -> Policy {
   count = balanced.runs.size
   Policy {
+    together,
     room,
     goals: balanced.pipeline.loop_groups().order.reversed().map(stage => Size(stage)),
     waits: [],
@@ -153,15 +183,12 @@ fn Policy.first_wait(edit self, progress: Progress, stage: Stage) -> Wait? {
   none
 }
 
-// Returns how many more items, or how much more room, the stage needs in that queue for one run.
+// Returns how many more items, or how much more room, the stage needs in that queue before it runs.
 fn Policy.shortage(self, progress: Progress, wait: Wait) -> i128 {
   queue = queue_of(progress, wait)
   held = progress.held(queue)
-  if wait.stage == queue.consumer {
-    queue.consumes - held
-  } else {
-    held + queue.produces - @room[wait.queue]
-  }
+  items = portion(queue, wait.stage, progress.balanced, @together)
+  if wait.stage == queue.consumer { items - held } else { held + items - @room[wait.queue] }
 }
 
 fn Policy.runs_with_room(self, progress: Progress, stage: Stage) -> Int {
@@ -204,8 +231,7 @@ fn Policy.growth(self, progress: Progress, wait: Wait, waiter: Wait) -> i128? {
   full = queue_of(progress, wait)
   if wait.stage == full.consumer { return none }
 
-  shared = queue_of(progress, waiter)
-  rate = if wait.stage == shared.producer { shared.produces } else { shared.consumes }
+  rate = portion(queue_of(progress, waiter), wait.stage, progress.balanced, @together)
   runs = (@shortage(progress, waiter) + rate - 1) / rate
   @shortage(progress, wait) + (runs - 1) * full.produces
 }

@@ -3,9 +3,10 @@ import ./balance
 import ./parse
 
 // Returns the schedule, as in "4a b", and the most that each queue held.
-fn plan(text: Str) -> (Text, List<i128>) {
+fn plan(text: Str, together: Str? = none) -> (Text, List<i128>) {
   pipeline = parse.draft_from(text).highest
-  var scheduler = Scheduler(balance.solve(pipeline)), words = List<Text>()
+  batch = pipeline.names.find_where(name => name == together)
+  var scheduler = Scheduler(balance.solve(pipeline), batch), words = List<Text>()
   while scheduler.next() is some(step) {
     name = pipeline.names[step.stage]
     words.push(if step.times == 1 { name } else { "{step.times}{name}" })
@@ -38,6 +39,29 @@ test "a loop runs with just enough starting items, and stalls with one fewer" {
   expect plan("a 2 -> 2 a start 1") fails Stall { done: [0], .. }
 }
 
+test "a batch is one step, and only the queues beside it grow" {
+  chain = "a 1 -> 1 b\nb 1 -> 1 c\nc 1 -> 1 d\nd 1 -> 1 e\ne 1 -> 2 f"
+  expect plan(chain, "c") == ("a b a b 2c d e d e f", [1, 2, 2, 1, 2])
+  expect plan(chain, "a") == ("2a b c d e b c d e f", [2, 1, 1, 1, 2])
+  expect plan(chain, "f") == plan(chain)
+}
+
+test "starting items count toward a batch, and are cleared out of its way" {
+  expect plan("a 2 -> 1 b start 3\nb 1 -> 3 c start 4", "b") == ("c 2a 6b c a", [7, 7])
+}
+
+test "a batch needs only one run's items in its own queue" {
+  expect plan("a 1 -> 1 b\nb 2 -> 2 b start 3\nb 1 -> 3 c", "b") == ("3a 3b c", [3, 3, 3])
+}
+
+test "a batch of a trillion takes three steps, with or without a bypass" {
+  n = 1_000_000_000_000
+  expect plan("a {n} -> 1 b\nb 1 -> 1 c", "b") == ("a {n}b {n}c", [n, n])
+  expect plan("a 1 -> 1 b\nb 1 -> {n} c\na 1 -> {n} c", "b") == ("{n}a {n}b c", [n, n, n])
+  expect plan("a {n} -> {n + 1} b\nb {n - 1} -> {n} c", "b")
+    == ("{n + 1}a {n}b {n - 1}c", [i128(n) * (n + 1), i128(n) * (n - 1)])
+}
+
 const extremes = [1, 2, 3, 1 << 31, 1 << 62, 3 << 61, Int.max_value() - 1, Int.max_value()]
 
 // The policy's sums aren't proved to fit, and an overflow would come partway through the output.
@@ -55,8 +79,12 @@ test "the largest runs, rates and starting items don't stop a schedule" (seed: u
     )
   }
 
-  var scheduler = Scheduler(balance.solve(parse.draft_from(text).highest))
-  for _ in 0..100 {
-    expect scheduler.next() is not none or scheduler.progress.is_finished()
+  balanced = balance.solve(parse.draft_from(text).highest)
+  batches: [Stage?; 2] = [none, Size(rng.below(balanced.runs.size))]
+  for together in batches {
+    var scheduler = Scheduler(balanced, together)
+    for _ in 0..100 {
+      expect scheduler.next() is not none or scheduler.progress.is_finished()
+    }
   }
 }
