@@ -1,0 +1,56 @@
+// Decides whether a stage can make all its runs in a row.
+//
+// It can if its input queues can gather enough before its first run. Only a loop can prevent that,
+// since the stages on it can't get far until they have the stage's own output.
+import ./balance { Balanced }
+import ./pipeline { Count, Pipeline, Queue, Stage }
+
+// Before its consumer's first run, the queue can't gather all that the batch would take.
+pub data Shortfall { queue: Queue, gathered: i128, needed: i128 }
+
+// Returns the first of the stage's input queues that falls short. The pipeline mustn't stall.
+pub fn shortfall(balanced: Balanced, stage: Stage) -> Shortfall? {
+  limits = limits_without(balanced, stage)
+  for index in balanced.pipeline.queues_at[stage] {
+    queue = balanced.pipeline.queues[index]
+    if queue.producer == stage { continue }
+
+    gathered = supply(queue, limits.get(queue.producer) else continue)
+    needed = i128(queue.consumes) * balanced.runs[stage]
+    if gathered < needed { return Shortfall { queue, gathered, needed } }
+  }
+
+  none
+}
+
+// Returns the most runs that the stages on its loops can make while `idle` makes none. Those that
+// can make all their runs are left out.
+//
+// This is Bellman and Ford's method. A limit that's passed round a loop only comes back lower if
+// that loop stalls, so there are no more rounds than stages, however large the numbers are.
+fn limits_without(balanced: Balanced, idle: Stage) -> Map<Stage, Count> {
+  pipeline = balanced.pipeline
+  ranks = pipeline.ranks()
+  var limits = Map<Stage, Count>(), lowered = Set.of([idle])
+  limits[idle] = 0
+  while not lowered.is_empty() {
+    for producer in replace(edit lowered, Set()) {
+      limit = limits.get(producer) else panic("a stage that was lowered has a limit")
+      for index in pipeline.queues_at[producer] {
+        queue = pipeline.queues[index]
+        if queue.producer != producer or ranks[queue.consumer] != ranks[idle] { continue }
+
+        most = supply(queue, limit) / queue.consumes
+        if most < (limits.get(queue.consumer) else balanced.runs[queue.consumer]) {
+          limits[queue.consumer] = Int(most)
+          lowered.add(queue.consumer)
+        }
+      }
+    }
+  }
+
+  limits
+}
+
+// Returns all the items that the queue has had, once its producer has made this many runs.
+fn supply(queue: Queue, runs: Count) -> i128 { i128(queue.produces) * runs + queue.start }
