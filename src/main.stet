@@ -1,14 +1,15 @@
 import cli
 import io
+import ./batch
 import ./draft { Draft, highest_decides }
 import ./fill
 import ./meaning { has_schedule, needs_too_many_runs, rates_match }
 import ./parse
-import ./pipeline { Pipeline }
+import ./pipeline { Pipeline, Stage }
 import ./printout
 import ./report
 import ./starts
-import ./verdict
+import ./verdict { Runnable }
 
 // Finds how often each stage of a pipeline must run, a repeating schedule, and each queue's size.
 //
@@ -26,12 +27,20 @@ import ./verdict
 // In line order, each open start gets the fewest items that still allow a schedule, so earlier
 // lines are spared first. The numbers are listed last, under "Chosen starts". A stall is only
 // reported if the pipeline stalls with every open start at its highest.
+//
+// With --together, all of one stage's runs come in a row, as one line of the schedule. The queues
+// beside it may grow, but the runs and the chosen starts stay the same. If a loop has too few
+// items for that, a warning says so, and the usual schedule is printed.
 data Options {
   file: cli.FileOrDash?,
-  fill: Bool,  // print the input itself, with each open start replaced by its number
+  fill: List<Bool>,  // print the input itself, with each open start replaced by its number
+  together: Text?,   // put all of this stage's runs in a row
 }
 
-Options is cli.Cli { file as "FILE" }
+Options is cli.Cli { file as "FILE", together as "--together STAGE" }
+
+// Only a list may be repeated, and --fill is one so that it can be.
+fn Options.is_filling(self) -> Bool { not @fill.is_empty() }
 
 table Exit      | code: u8 {
   done          | 0
@@ -50,6 +59,14 @@ fn complain(exit: Exit, message: Str) -> u8 {
 
 fn read_input(file: cli.FileOrDash?) -> List<u8> { io.reader_or_stdin(file?.path()).read_all() }
 
+// Returns the stage if its runs can come in a row. If they can't, the pipeline still has a schedule
+// and has to get one, so this only warns.
+fn check_batch(draft: Draft, runnable: Runnable, stage: Stage) -> Stage? {
+  found = batch.shortfall(runnable.balanced, stage) else return stage
+  io.print_error("balance: {report.no_batch(draft, found)}")
+  none
+}
+
 // The exit code tells the truth about the pipeline, and standard output has the answer or nothing.
 // The numbers are README.md's, so that a slip in the table above can't change them.
 spec fn is_answer(options: Options, input: [u8], draft: Draft, code: u8) -> Bool {
@@ -57,7 +74,7 @@ spec fn is_answer(options: Options, input: [u8], draft: Draft, code: u8) -> Bool
   match code {
     0 => io.printed() is some(output) and any chosen: Pipeline {
       draft.is_best_choice(chosen)
-        and if options.fill {
+        and if options.is_filling() {
           output == fill.with_numbers(input, draft, chosen)
         } else {
           printout.is_right_with_starts(output, draft, chosen)
@@ -99,9 +116,15 @@ fn main() -> u8 {
   claim never uses files except [read_input]
   claim never uses programs
 
-  options = cli.read<Options>("balance") catch e { return cli.report(e) }
+  options = cli.read<Options>("balance", reject_repeats: true) catch e { return cli.report(e) }
   input = read_input(options.file) catch e { return complain(:bad_input, "{e}") }
   draft = parse.draft_from(input) catch e { return complain(:bad_input, e.message()) }
+  var together: Stage? = none
+  if options.together is some(name) {
+    together = draft.highest.names.find(name)
+    if together is none { return complain(:bad_input, report.unknown_stage(name)) }
+  }
+
   proof highest_decides(draft)
   runnable = match verdict.judge(draft.highest) {
     :runnable(found) => starts.choose(draft, found)
@@ -111,10 +134,11 @@ fn main() -> u8 {
   }
 
   {
-    if options.fill {
+    if options.is_filling() {
       io.write_stdout(fill.filled(input, draft, runnable.balanced.pipeline))
     } else {
-      report.write_answer(draft, runnable)
+      if together is some(stage) { together = check_batch(draft, runnable, stage) }
+      report.write_answer(draft, runnable, together)
     }
   } catch e {
     if e.reason is :closed { return Exit.reader_left.code }

@@ -221,16 +221,22 @@ test "matches the model on rates that match" (seed: u64) with scenarios {
   with_tool(() => { _ = check_with_model(edges, 5, 6) })
 }
 
-test "with one route between any two stages, no queue could be smaller" (seed: u64) with scenarios {
-  var rng = random.new(seed)
-  runs = List.filled_by(6, _ => 1 + rng.below(7))
+// Returns queues whose rates match, with one route between any two stages.
+fn tree(edit rng: random.Rng, runs: [Int]) -> List<Edge> {
   var edges = List<Edge>()
-  for stage in 1..6 {
+  for stage in 1..runs.size {
     other = rng.below(stage)
     (from, to) = if rng.below(2) == 0 { (stage, other) } else { (other, stage) }
     edges.push(matching_edge(edit rng, runs, from, to))
   }
 
+  edges
+}
+
+test "with one route between any two stages, no queue could be smaller" (seed: u64) with scenarios {
+  var rng = random.new(seed)
+  runs = List.filled_by(6, _ => 1 + rng.below(7))
+  edges = tree(edit rng, runs)
   with_tool(() => {
     printed = model.read_output(check_with_model(edges, 6, 7).stdout, 6)
     for index, size in printed.sizes {
@@ -596,10 +602,281 @@ test "no item is spare in a tangle of 20 stages with many open starts" (seed: u6
   })
 }
 
-test "the help explains open starts and --fill" with scenarios {
-  topic = each("start 2..8", "start 2.. ", "start auto", "Chosen starts", "--fill")
+test "the help explains open starts, --fill and --together" with scenarios {
+  topic = each(
+    "start 2..8",
+    "start 2.. ",
+    "start auto",
+    "Chosen starts",
+    "--fill",
+    "--together STAGE",
+    "in a row, as one line",
+  )
+
   with_tool(() => {
     outcome = run_command("--help")
     expect outcome.exit_code == 0 and outcome.stdout.contains(topic)
+  })
+}
+
+test "--together puts all of a stage's runs on one line" with scenarios {
+  with_tool(() => {
+    input = "camera 1 -> 1 detect\ndetect 1 -> 3 fusion\n"
+    expect run_command("--together detect", input: input) == CommandResult {
+      stdout: """
+        Stage   Runs
+        camera     3
+        detect     3
+        fusion     1
+
+        Schedule
+          camera x3
+          detect x3
+          fusion
+
+        Queue             Line  Start  Size
+        camera -> detect     1      0     3
+        detect -> fusion     2      0     3
+
+        """,
+    }
+  })
+}
+
+test "--together may follow the file, and the queues beside its stage grow" with scenarios {
+  with_tool(() => {
+    write_file("p.txt", "camera 2 -> 1 detect\ndetect 3 -> 2 track\ntrack 1 -> 6 planner\n")
+    expect run_command("p.txt --together detect") == CommandResult {
+      stdout: """
+        Stage    Runs
+        camera      2
+        detect      4
+        track       6
+        planner     1
+
+        Schedule
+          camera x2
+          detect x4
+          track x6
+          planner
+
+        Queue             Line  Start  Size
+        camera -> detect     1      0     4
+        detect -> track      2      0    12
+        track -> planner     3      0     6
+
+        """,
+    }
+  })
+}
+
+test "a stage on a loop is batched with the start that was chosen" with scenarios {
+  with_tool(() => {
+    input = "lidar 1 -> 1 deskew\ndeskew 1 -> 4 mapper\nmapper 4 -> 1 lidar start auto\n"
+    expect run_command("--together deskew", input: input) == CommandResult {
+      stdout: """
+        Stage   Runs
+        lidar      4
+        deskew     4
+        mapper     1
+
+        Schedule
+          lidar x4
+          deskew x4
+          mapper
+
+        Queue             Line  Start  Size
+        lidar -> deskew      1      0     4
+        deskew -> mapper     2      0     4
+        mapper -> lidar      3      4     4
+
+        Chosen starts
+          line 3: mapper 4 -> 1 lidar start 4
+
+        """,
+    }
+  })
+}
+
+test "a batch of a trillion is answered at once, with a size past 2^63" with scenarios {
+  with_tool(() => {
+    input = "a 1000000000 -> 1000000000 b\nb 1 -> 1000000000000 c\n"
+    expect run_command("--together b", input: input) == CommandResult {
+      stdout: """
+        Stage           Runs
+        a      1000000000000
+        b      1000000000000
+        c                  1
+
+        Schedule
+          a x1000000000000
+          b x1000000000000
+          c
+
+        Queue   Line  Start                    Size
+        a -> b     1      0  1000000000000000000000
+        b -> c     2      0           1000000000000
+
+        """,
+    }
+  })
+}
+
+test "with --fill, the name is checked and nothing else changes" with scenarios {
+  with_tool(() => {
+    chain = "lidar 1 -> 1 deskew\ndeskew 1 -> 4 mapper\n"
+    input = "{chain}mapper 4 -> 1 lidar start auto  # steers\n"
+    expect run_command("--fill --together deskew", input: input)
+      == CommandResult { stdout: "{chain}mapper 4 -> 1 lidar start 4  # steers\n" }
+    expect run_command("--fill --together Deskew", input: input).exit_code == 2
+
+    no_batch = "{chain}deskew 1 -> 1 lidar start 1\n"
+    expect run_command("--fill --together deskew", input: no_batch)
+      == CommandResult { stdout: no_batch }
+  })
+}
+
+test "an unknown name is refused before any fault but a mistake in the input" with scenarios {
+  (input, code) = each(
+    ("lidar 1 -> 4 mapper\nmapper 0 -> 1 lidar", 2),
+    ("lidar 1 -> 4 mapper\nmapper 3 -> 1 lidar start 4\n", 3),
+    ("lidar 1 -> 4 mapper\nmapper 4 -> 1 lidar start 3", 4),
+    ("lidar {1 << 62} -> 1 mapper\nmapper 2 -> 1 planner", 5),
+  )
+
+  with_tool(() => {
+    usual = run_command("", input: input)
+    expect usual.exit_code == code and run_command("--together lidar", input: input) == usual
+
+    refusal = CommandResult {
+      exit_code: 2,
+      stderr: "balance: --together: the pipeline has no stage named \"Mapper\"\n",
+    }
+
+    expect run_command("--together Mapper", input: input) == if code == 2 { usual } else { refusal }
+  })
+}
+
+test "--together is refused if it's given twice, or with no name" with scenarios {
+  arguments = each(
+    "--together camera --together detect",
+    "--together detect --together detect",
+    "--together",
+    "--together --fill",
+    "--together=",
+  )
+
+  with_tool(() => {
+    outcome = run_command(arguments, input: "camera 1 -> 1 detect\ndetect 1 -> 3 fusion\n")
+    expect outcome.exit_code == 2 and outcome.stdout == "" and outcome.stderr.contains("--together")
+  })
+}
+
+test "--fill may still be given twice" with scenarios {
+  with_tool(() => {
+    expect run_command("--fill --fill mapping.txt") == CommandResult { stdout: mapping }
+  })
+}
+
+test "a loop with too few items for the batch gets its usual schedule, and a warning"
+    with scenarios {
+  (start, hint) = each(
+    ("1", ""),
+    ("auto", "--together never raises an open start. To get more items, raise its LOW.\n"),
+  )
+  chain = "detect 1 -> 1 track\ntrack 1 -> 3 fusion\n"
+  with_tool(() => {
+    input = "{chain}track 1 -> 1 detect start {start}\n"
+    expect run_command("--together detect", input: input) == CommandResult {
+      stdout: run_command("", input: input).stdout,
+      stderr: """
+        balance: warning: detect can't make all its runs in a row, so this is the usual schedule
+        Its loop starts with too few items for one batch:
+          line 3: track 1 -> 1 detect start {start}
+            the batch needs 3, and the queue can gather 1 before detect runs
+        {hint}
+        """,
+    }
+
+    raised = run_command("--together detect", input: "{chain}track 1 -> 1 detect start 3..\n")
+    expect raised.stderr == "" and raised.stdout.contains("\n  detect x3\n")
+  })
+}
+
+// Compares --together with the model, and with the usual answer. The starts are plain.
+fn check_together(edges: [Edge], stages: Int, stage: Int) -> CommandResult {
+  usual = run_command("", input: model.input_for(edges))
+  outcome = run_command("--together s{stage}", input: model.input_for(edges))
+  if usual.exit_code != 0 {
+    expect outcome == usual
+    return outcome
+  }
+
+  runs = model.read_output(usual.stdout, stages).runs
+  if model.short_of_batch(edges, runs, stage) is some((index, held)) {
+    expect outcome.exit_code == 0 and outcome.stdout == usual.stdout
+    expect outcome.stderr.ends_with(
+      "{model.quote(edges, index)}    the batch needs {edges[index].takes * runs[stage]}, "
+        + "and the queue can gather {held} before s{stage} runs\n"
+    )
+  } else {
+    expect outcome.exit_code == 0 and outcome.stderr == ""
+    expect outcome.stdout.lines().count(line => "{line} ".starts_with("  s{stage} ")) == 1
+    printed = model.read_output(outcome.stdout, stages)
+    expect printed.runs == runs
+    model.expect_sound(edges, printed)
+  }
+
+  outcome
+}
+
+test "a stage of a tangle is batched if the model can batch it" (seed: u64) with scenarios {
+  var rng = random.new(seed)
+  runs = List.filled_by(2 + rng.below(19), _ => 1 + rng.below(12))
+  var edges = tangle(edit rng, runs)
+  while not model.can_finish(edges, runs) { edges = tangle(edit rng, runs) }
+
+  stage = edges[rng.below(edges.size)].to
+  with_tool(() => { _ = check_together(edges, runs.size, stage) })
+}
+
+test "with one route between any two stages, a batch gets the least sizes" (seed: u64)
+    with scenarios {
+  var rng = random.new(seed)
+  runs = List.filled_by(6, _ => 1 + rng.below(7))
+  edges = tree(edit rng, runs)
+  stage = rng.below(6)
+  with_tool(() => {
+    printed = model.read_output(check_together(edges, 6, stage).stdout, 6)
+    batched = model.with_batch(edges, stage, printed.runs[stage])
+    var fewer_runs = copy printed.runs
+    fewer_runs[stage] = 1
+    for index, size in printed.sizes {
+      var sizes = List.filled(edges.size, Int.max_value())
+      sizes[index] = size - 1
+      expect not model.can_finish(batched, fewer_runs, sizes)
+    }
+  })
+}
+
+test "--together never changes a chosen start" (seed: u64) with scenarios {
+  var rng = random.new(seed), edges = List<Edge>()
+  runs = List.filled_by(2 + rng.below(3), _ => 1 + rng.below(4))
+  for from in 0..runs.size {
+    edge = matching_edge(edit rng, runs, from, (from + 1) % runs.size)
+    edges.push(if from == 0 or rng.below(2) == 0 { opened(edit rng, edge) } else { edge })
+  }
+
+  stage = rng.below(runs.size)
+  with_tool(() => {
+    outcome = run_command("--together s{stage}", input: model.input_for(edges))
+    chosen = model.first_choice(edges, runs) else {
+      expect outcome.exit_code == 4 and outcome == run_command("", input: model.input_for(edges))
+      return
+    }
+
+    plain = check_together(chosen, runs.size, stage)
+    expect outcome.exit_code == 0 and outcome.stderr.is_empty() == plain.stderr.is_empty()
+    expect outcome.stdout == plain.stdout + model.chosen_section(edges, chosen)
   })
 }

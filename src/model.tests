@@ -88,6 +88,38 @@ pub fn can_finish(edges: [Edge], runs: [Int], sizes: [Int]? = none) -> Bool {
   }
 }
 
+// Runs the other stages as far as they can go, and then tries all of the stage's runs in a row.
+// Returns the first queue that held too few items for that, and how many it held.
+pub fn short_of_batch(edges: [Edge], runs: [Int], stage: Int) -> (Int, Int)? {
+  var left = copy runs, held = edges.map(e => e.start), before = -1
+  left[stage] = 0
+  while left.sum() != before {
+    before = left.sum()
+    for other in 0..left.size {
+      if left[other] > 0 and after_run(edges, held, other) is some(next) {
+        held = next
+        left[other] -= 1
+      }
+    }
+  }
+
+  for i, e in edges {
+    if e.to == stage and e.from != stage and held[i] < e.takes * runs[stage] { return (i, held[i]) }
+  }
+
+  none
+}
+
+// The same queues, if one run of the stage did the work of `times` runs. It has no queue of its
+// own.
+pub fn with_batch(edges: [Edge], stage: Int, times: Int) -> List<Edge> {
+  edges.map(e => Edge {
+    ..e,
+    makes: if e.from == stage { e.makes * times } else { e.makes },
+    takes: if e.to == stage { e.takes * times } else { e.takes },
+  })
+}
+
 fn fit(held: [Int], sizes: [Int]?) -> Bool {
   limits = sizes else return true
   every i in 0..held.size { held[i] <= limits[i] }
@@ -134,7 +166,7 @@ fn quoted_in(report: Str) -> List<Int> {
   report.lines().filter_map(line => number((try line.strip_prefix("  line ")).cut(':').0) - 1)
 }
 
-fn quote(edges: [Edge], index: Int) -> Text {
+pub fn quote(edges: [Edge], index: Int) -> Text {
   e = edges[index]
   start = if e.start == 0 and e.open is none { "" } else { " start {start_word(e)}" }
   "  line {index + 1}: s{e.from} {e.makes} -> {e.takes} s{e.to}{start}\n"

@@ -2,8 +2,9 @@
 import io
 import unicode
 import ./balance { Balanced }
+import ./batch { Shortfall }
 import ./draft { Draft }
-import ./pipeline { Pipeline, Queue }
+import ./pipeline { Pipeline, Queue, Stage }
 import ./printout { Page, Plan, line_of, lines_of, order_of }
 import ./progress { Progress }
 import ./rates { Mismatch }
@@ -19,14 +20,14 @@ pub const too_many_runs =
 const write_size = 1 << 16
 
 // Prints the plan, and then the numbers that its open starts were given.
-pub fn write_answer(draft: Draft, take runnable: Runnable) {
+pub fn write_answer(draft: Draft, take runnable: Runnable, together: Stage?) {
   claim if succeeds {
     io.printed() is some(output)
       and printout.is_right_with_starts(output, draft, old runnable.balanced.pipeline)
   }
 
   section = chosen_starts(draft, runnable.balanced.pipeline)
-  write_plan(runnable)
+  write_plan(runnable, together)
   if not section.is_empty() { io.write_stdout(section) }
 }
 
@@ -47,7 +48,7 @@ fn chosen_starts(draft: Draft, chosen: Pipeline) -> Text {
 
 // Prints the steps as they're chosen. The sizes come last, since they're only known by then.
 // It keeps its own buffer, because a proof can't follow a loop inside `io.with_stdout`.
-fn write_plan(take runnable: Runnable) {
+fn write_plan(take runnable: Runnable, together: Stage?) {
   claim if succeeds {
     io.printed() is some(output) and printout.is_right(output, old runnable.balanced.pipeline)
   }
@@ -60,7 +61,7 @@ fn write_plan(take runnable: Runnable) {
   runs_table = runs(balanced)
   io.write_stdout("{runs_table}\nSchedule\n")
 
-  var scheduler = Scheduler(balanced), unwritten = ""
+  var scheduler = Scheduler(balanced, together), unwritten = ""
   spec var steps = List<Step>()
   loop {
     invariant scheduler.progress.balanced == solution
@@ -175,6 +176,21 @@ pub fn stalled_loop(draft: Draft, found: Stall) -> Text {
   }
 
   text
+}
+
+pub fn unknown_stage(name: Str) -> Text { "--together: the pipeline has no stage named \"{name}\"" }
+
+pub fn no_batch(draft: Draft, found: Shortfall) -> Text {
+  stage = draft.highest.names[found.queue.consumer]
+  text = """
+    warning: {stage} can't make all its runs in a row, so this is the usual schedule
+    Its loop starts with too few items for one batch:
+    {quoted(draft, found.queue)}
+        the batch needs {found.needed}, and the queue can gather {found.gathered} before {stage} runs
+    """
+
+  if draft.open_starts.is_empty() { return text }
+  "{text}\n--together never raises an open start. To get more items, raise its LOW."
 }
 
 // Returns the queue as its line declares it.
