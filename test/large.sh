@@ -90,3 +90,17 @@ done
 { chain 200000 '1 -> 1'; echo 's200000 1 -> 1 s0 start auto'; } > in
 expect_exit 0
 expect_same "$(tail -n 1 out)" '  line 200001: s200000 1 -> 1 s0 start 1'
+
+# A stage on a loop of 200,001 is batched if the loop has two items, and warned about if it has one.
+{ chain 200000 '1 -> 1'; echo 's0 1 -> 2 sink'; echo 's200000 1 -> 1 s0 start 2'; } > in
+timeout 60 "$PROGRAM" --together s100000 in > out 2> err
+expect_same "$(grep ' x2$' out; cat err)" '  s100000 x2'
+
+{ chain 200000 '1 -> 1'; echo 's0 1 -> 2 sink'; echo 's200000 1 -> 1 s0 start 1'; } > in
+timeout 60 "$PROGRAM" --together s100000 in > out 2> err
+"$PROGRAM" in | cmp - out
+expect_same "$(tail -n 1 err)" '    the batch needs 2, and the queue can gather 1 before s100000 runs'
+
+# Small queues before a batch can make the schedule endless, and it still starts to print at once.
+printf 'a 1 -> 1 b\nb 1 -> 1 c\nc 1 -> 1000000000000 d\n' > in
+expect_same "$("$PROGRAM" --together c in | head -n 11 | tail -n 4 | tr -d '\n')" '  a  b  a  b'
