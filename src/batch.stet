@@ -2,22 +2,35 @@
 //
 // It can if its input queues can gather enough before its first run. Only a loop can prevent that,
 // since the stages on it can't get far until they have the stage's own output.
+part proofs/batch
+
 import ./balance { Balanced }
+import ./meaning {
+  Order, RunCounts, can_run_together, is_schedule, is_solution, is_together, level, never_starves,
+}
 import ./pipeline { Count, Pipeline, Queue, Stage }
+import ./progress { never_negative }
 
 // Before its consumer's first run, the queue can't gather all that the batch would take.
 pub data Shortfall { queue: Queue, gathered: i128, needed: i128 }
 
 // Returns the first of the stage's input queues that falls short. The pipeline mustn't stall.
 pub fn shortfall(balanced: Balanced, stage: Stage) -> Shortfall? {
+  // A batch is never turned down if some schedule has it.
+  claim if result is not none { not can_run_together(balanced.pipeline, stage) }
+
   limits = limits_without(balanced, stage)
   for index in balanced.pipeline.queues_at[stage] {
     queue = balanced.pipeline.queues[index]
     if queue.producer == stage { continue }
 
-    gathered = supply(queue, limits.get(queue.producer) else continue)
+    limit = limits.get(queue.producer) else continue
+    gathered = supply(queue, limit)
     needed = i128(queue.consumes) * balanced.runs[stage]
-    if gathered < needed { return Shortfall { queue, gathered, needed } }
+    if gathered < needed {
+      proof rules_out_a_batch(balanced, queue, limit)
+      return Shortfall { queue, gathered, needed }
+    }
   }
 
   none
@@ -29,19 +42,28 @@ pub fn shortfall(balanced: Balanced, stage: Stage) -> Shortfall? {
 // This is Bellman and Ford's method. A limit that's passed round a loop only comes back lower if
 // that loop stalls, so there are no more rounds than stages, however large the numbers are.
 fn limits_without(balanced: Balanced, idle: Stage) -> Map<Stage, Count> {
+  claim are_limits(result, balanced.pipeline, idle)
+
   pipeline = balanced.pipeline
   ranks = pipeline.ranks()
   var limits = Map<Stage, Count>(), lowered = Set.of([idle])
   limits[idle] = 0
   while not lowered.is_empty() {
+    invariant are_limits(limits, pipeline, idle)
+
     for producer in replace(edit lowered, Set()) {
+      invariant are_limits(limits, pipeline, idle)
+
       limit = limits.get(producer) else panic("a stage that was lowered has a limit")
       for index in pipeline.queues_at[producer] {
+        invariant are_limits(limits, pipeline, idle)
+
         queue = pipeline.queues[index]
         if queue.producer != producer or ranks[queue.consumer] != ranks[idle] { continue }
 
         most = supply(queue, limit) / queue.consumes
         if most < (limits.get(queue.consumer) else balanced.runs[queue.consumer]) {
+          proof limit_passes_on(pipeline, idle, queue, limit, Int(most))
           limits[queue.consumer] = Int(most)
           lowered.add(queue.consumer)
         }

@@ -3,7 +3,7 @@ import io
 import ./batch
 import ./draft { Draft, highest_decides }
 import ./fill
-import ./meaning { has_schedule, needs_too_many_runs, rates_match }
+import ./meaning { can_run_together, has_schedule, needs_too_many_runs, rates_match }
 import ./parse
 import ./pipeline { Pipeline, Stage }
 import ./printout
@@ -71,21 +71,36 @@ fn check_batch(draft: Draft, runnable: Runnable, stage: Stage) -> Stage? {
 // The numbers are README.md's, so that a slip in the table above can't change them.
 spec fn is_answer(options: Options, input: [u8], draft: Draft, code: u8) -> Bool {
   pipeline = draft.highest
-  match code {
+  is_name_unknown = options.together is some(name) and not pipeline.names.has(name)
+  (code == 2) == is_name_unknown and match code {
     0 => io.printed() is some(output) and any chosen: Pipeline {
       draft.is_best_choice(chosen)
         and if options.is_filling() {
           output == fill.with_numbers(input, draft, chosen)
         } else {
-          printout.is_right_with_starts(output, draft, chosen)
+          is_plan(output, options, draft, chosen)
         }
     }
+    2 => printed_nothing()
     3 => printed_nothing() and not rates_match(pipeline)
     4 => printed_nothing() and rates_match(pipeline) and not draft.can_be_scheduled()
     5 => printed_nothing() and rates_match(pipeline) and needs_too_many_runs(pipeline)
     101 => has_schedule(pipeline) and io.write_stdout failed _
     141 => has_schedule(pipeline) and io.write_stdout failed io.Error { reason: :closed, .. }
     else => false
+  }
+}
+
+// The named stage's runs are one line. They're only spread out, with a warning, if no schedule has
+// them in a row.
+spec fn is_plan(output: [u8], options: Options, draft: Draft, chosen: Pipeline) -> Bool {
+  match options.together {
+    none => printout.is_right_with_starts(output, draft, chosen, none)
+    some(name) => chosen.names.find(name) is some(stage)
+      and (printout.is_right_with_starts(output, draft, chosen, stage)
+        or (printout.is_right_with_starts(output, draft, chosen, none)
+          and not can_run_together(chosen, stage)
+          and io.print_error called))
   }
 }
 

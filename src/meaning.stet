@@ -83,6 +83,22 @@ pub spec fn has_schedule(pipeline: Pipeline) -> Bool {
   any order: Order { is_schedule(pipeline, order.stages) }
 }
 
+// Every run of another stage comes before all of this stage's runs, or after them all.
+pub spec fn is_together(order: [Stage], stage: Stage) -> Bool {
+  every at in 0..order.size {
+    order[at] == stage
+      or order[..at].count_of(stage) == 0
+      or order[..at].count_of(stage) == order.count_of(stage)
+  }
+}
+
+// Some schedule has all of the stage's runs in a row.
+pub spec fn can_run_together(pipeline: Pipeline, stage: Stage) -> Bool {
+  any order: Order {
+    is_schedule(pipeline, order.stages) and is_together(order.stages, stage)
+  }
+}
+
 // The order, followed by `times` runs of the stage.
 pub spec fn then_run(order: [Stage], stage: Stage, times: Int) -> [Stage] {
   if times <= 0 { order } else { then_run(order, stage, times - 1) + [stage] }

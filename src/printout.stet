@@ -9,9 +9,19 @@ import ./schedule { Step }
 pub spec data Plan { runs: List<Int>, steps: List<Step>, sizes: List<Int> }
 
 // The output spells out a plan, and nothing else, and that plan keeps every rule.
-pub spec fn is_right(output: [u8], pipeline: Pipeline) -> Bool {
+pub spec fn is_right(output: [u8], pipeline: Pipeline, together: Stage?) -> Bool {
   any page: Page {
-    page.plan.is_sound(pipeline) and page.is_laid_out(pipeline) and output == page.text(pipeline)
+    page.plan.is_sound(pipeline)
+      and keeps_together(page.plan.steps, page.plan.runs, together)
+      and page.is_laid_out(pipeline)
+      and output == page.text(pipeline)
+  }
+}
+
+// A step of that stage has all its runs, so a sound plan has just one such step.
+pub spec fn keeps_together(steps: [Step], runs: [Int], together: Stage?) -> Bool {
+  every step in steps {
+    if step.stage == together { runs.get(step.stage) == step.times }
   }
 }
 
@@ -95,10 +105,15 @@ spec fn is_table(table: [u8], rows: [List<Text>], alignments: [Align]) -> Bool {
 }
 
 // The output is right for the chosen pipeline, and then lists the numbers that were chosen.
-pub spec fn is_right_with_starts(output: [u8], draft: Draft, chosen: Pipeline) -> Bool {
+pub spec fn is_right_with_starts(
+  output: [u8],
+  draft: Draft,
+  chosen: Pipeline,
+  together: Stage?,
+) -> Bool {
   section = starts_section(draft, chosen)
   end = output.size - section.size
-  end >= 0 and is_right(output[..end], chosen) and output[end..] == section
+  end >= 0 and is_right(output[..end], chosen, together) and output[end..] == section
 }
 
 pub spec fn starts_section(draft: Draft, chosen: Pipeline) -> [u8] {

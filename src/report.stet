@@ -23,7 +23,7 @@ const write_size = 1 << 16
 pub fn write_answer(draft: Draft, take runnable: Runnable, together: Stage?) {
   claim if succeeds {
     io.printed() is some(output)
-      and printout.is_right_with_starts(output, draft, old runnable.balanced.pipeline)
+      and printout.is_right_with_starts(output, draft, old runnable.balanced.pipeline, together)
   }
 
   section = chosen_starts(draft, runnable.balanced.pipeline)
@@ -50,7 +50,8 @@ fn chosen_starts(draft: Draft, chosen: Pipeline) -> Text {
 // It keeps its own buffer, because a proof can't follow a loop inside `io.with_stdout`.
 fn write_plan(take runnable: Runnable, together: Stage?) {
   claim if succeeds {
-    io.printed() is some(output) and printout.is_right(output, old runnable.balanced.pipeline)
+    io.printed() is some(output)
+      and printout.is_right(output, old runnable.balanced.pipeline, together)
   }
 
   // No stall comes to light once printing has begun.
@@ -65,6 +66,8 @@ fn write_plan(take runnable: Runnable, together: Stage?) {
   spec var steps = List<Step>()
   loop {
     invariant scheduler.progress.balanced == solution
+    invariant scheduler.together() == together
+    invariant printout.keeps_together(steps, solution.runs, together)
     invariant scheduler.progress.order == order_of(steps)
     invariant every step in steps {
       step.stage < solution.pipeline.names.size and step.times >= 1

@@ -21,10 +21,13 @@ data Wait { stage: Stage, queue: Size }
 // Gives out a schedule a step at a time, since a few lines of input can call for billions.
 pub type Scheduler { pub readonly progress: Progress, policy: Policy }
 
+pub spec fn Scheduler.together(self) -> Stage? { @policy.together }
+
 // Starts each queue with the least room that any schedule could need. If a stage is given, all its
 // runs make one step, and its loops have to allow that.
 pub fn Scheduler.new(take balanced: Balanced, together: Stage? = none) -> Scheduler {
   claim result.progress.balanced == balanced and result.progress.order.size == 0
+  claim result.together() == together
 
   room = balanced.pipeline.queues.map(queue => least_room(queue, balanced, together))
   policy = Policy(balanced, room, together)
@@ -41,7 +44,7 @@ pub fn Scheduler.with_any_room(take balanced: Balanced) -> Scheduler {
 
 // Returns none when the schedule is complete. Fails with a Stall.
 pub fn Scheduler.next(edit self) -> Step? {
-  claim @progress.balanced == old @progress.balanced
+  claim @progress.balanced == old @progress.balanced and @together() == old @together()
 
   claim if fails Stall { queues, .. } {
     every queue in queues { @progress.balanced.pipeline.queues.has(queue) }
@@ -53,6 +56,10 @@ pub fn Scheduler.next(edit self) -> Step? {
   // The steps that are given out are exactly the runs that Progress's claims are about.
   claim if succeeds and result is some(step) {
     step.times >= 1 and @progress.order == then_run(old @progress.order, step.stage, step.times)
+  }
+
+  claim if succeeds and result is some(step) and step.stage == @together() {
+    step.times == @progress.balanced.runs[step.stage]
   }
 
   // At the end, each stage has had its runs, and each queue holds what it started with.
@@ -75,16 +82,18 @@ pub fn Scheduler.next(edit self) -> Step? {
 
     ran = @progress.run(stage, @policy.runs_with_room(@progress, stage))
     if ran == 0 { panic("a stage was chosen that couldn't run") }
-    if stage == @policy.together and ran != @progress.balanced.runs[stage] {
-      panic("a batch was split")
-    }
-
     proof runs_add_up(old @progress.order, stage, times, ran)
     times += ran
     @policy.cleared[stage] = 0
 
     // It's chosen again if one of its queues has just been given more room.
-    if @policy.free_stage(@progress) != stage { return Step { stage, times } }
+    if @policy.free_stage(@progress) == stage { continue }
+
+    if stage == @policy.together and times != @progress.balanced.runs[stage] {
+      panic("a batch was split")
+    }
+
+    return Step { stage, times }
   }
 }
 

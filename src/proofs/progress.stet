@@ -66,7 +66,7 @@ proof fn runs_reach(queue: Queue, order: [Stage], stage: Stage, times: Int, size
   if times > 0 and reaches(queue, order, size) { runs_reach(queue, order, stage, times - 1, size) }
 }
 
-proof fn never_negative(queue: Queue, order: [Stage]) {
+pub proof fn never_negative(queue: Queue, order: [Stage]) {
   require never_starves(queue, order)
   claim level(queue, order) >= 0
 
