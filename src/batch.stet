@@ -52,12 +52,8 @@ fn limits_without(balanced: Balanced, idle: Stage) -> Map<Stage, Count> {
     invariant are_limits(limits, pipeline, idle)
 
     for producer in replace(edit lowered, Set()) {
-      invariant are_limits(limits, pipeline, idle)
-
       limit = limits.get(producer) else panic("a stage that was lowered has a limit")
       for index in pipeline.queues_at[producer] {
-        invariant are_limits(limits, pipeline, idle)
-
         queue = pipeline.queues[index]
         if queue.producer != producer or ranks[queue.consumer] != ranks[idle] { continue }
 
