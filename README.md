@@ -1,6 +1,6 @@
 # balance
 
-A command that works out how often each stage of a fixed-rate pipeline must run, builds a repeating schedule, and sizes the queues. It can work out the starting items too. If there's no schedule, it shows the mismatched rates or the stalled loop that prevents one.
+A command that works out how often each stage of a fixed-rate pipeline must run, builds a repeating schedule, and sizes the queues. It can work out the starting items too, and run one stage as a batch. If there's no schedule, it shows the mismatched rates or the stalled loop that prevents one.
 
 Build it with `stet build -o balance`. Then run `./balance FILE`, or give it the pipeline on standard input.
 
@@ -48,6 +48,34 @@ The command prints what it would with those numbers written in, and then lists t
 
 With `--fill`, it prints the input itself instead, with each open start's word replaced by its number. Every other byte stays, and faults are reported as usual. No file is written, so to keep the numbers, send them to a new one: `./balance --fill draft.txt > pipeline.txt`.
 
+## Running one stage's runs back to back
+With `--together STAGE`, all of that stage's runs come in a row, as one line of the schedule:
+
+    $ printf 'camera 1 -> 1 detect\ndetect 1 -> 3 fusion\n' | ./balance --together detect | tail -n 8
+    Schedule
+      camera x3
+      detect x3
+      fusion
+
+    Queue             Line  Start  Size
+    camera -> detect     1      0     3
+    detect -> fusion     2      0     3
+
+The sizes are those of this schedule, so the queues beside the stage may grow, even past 2^63, and so may those that bypass it. For the other stages, small queues are still preferred to a short schedule. The option never changes how often a stage runs, or a chosen start.
+
+STAGE is a name from the input, and case matters. Any other name is refused with exit 2, after a mistake in the input and before any other fault. So is the option if it's given twice, or with no name. With `--fill`, the name is checked, and the option has no other effect.
+
+**A loop may have too few items for the batch,** since the stage then needs its own output before it can finish. That isn't a fault. The command prints what it would without the option and exits with 0, after a warning on standard error:
+
+    $ printf 'detect 1 -> 1 track\ntrack 1 -> 3 fusion\ntrack 1 -> 1 detect start 1\n' > loop.txt
+    $ ./balance --together detect loop.txt > plan.txt
+    balance: warning: detect can't make all its runs in a row, so this is the usual schedule
+    Its loop starts with too few items for one batch:
+      line 3: track 1 -> 1 detect start 1
+        the batch needs 3, and the queue can gather 1 before detect runs
+
+To get the batch, give the loop more starting items. `start auto` only gets enough for some schedule, so here you'd write `start 3` or `start 3..`.
+
 ## Faults
 A fault goes to standard error, and nothing goes to standard output.
 
@@ -71,8 +99,8 @@ An open start never mends mismatched rates or too many runs. A report quotes it 
 
 | Exit code | Meaning |
 |-|-|
-| 0 | The schedule, or with `--fill` the input, was printed. |
-| 2 | The command line or the input is wrong, or the file can't be read. |
+| 0 | The schedule, or with `--fill` the input, was printed. A warning may say that a batch wasn't possible. |
+| 2 | The command line or the input is wrong, the file can't be read, or the input lacks the stage that `--together` names. |
 | 3 | The rates are mismatched. No starting items would help. |
 | 4 | A loop stalls, even with every open start at its highest. The rates match, and it needs more starting items. |
 | 5 | The rates match, but a stage would run 2^63 times or more in one schedule. |
@@ -81,12 +109,13 @@ An open start never mends mismatched rates or too many runs. A report quotes it 
 | 141 | The reader of the output left early, as `head` does. Nothing is reported. |
 
 ## What's slow
-There's no limit on a pipeline's size, on a schedule's length or on the steps that are tried. Large numbers alone cost little: `a 1 -> 1000000000000 b` with an `auto` queue back is answered at once, and so are 1,000 stages in 100 small loops that each have an open start. These shapes are slow:
+There's no limit on a pipeline's size, on a schedule's length or on the steps that are tried. Large numbers alone cost little: `a 1 -> 1000000000000 b` with an `auto` queue back is answered at once, and so are 1,000 stages in 100 small loops that each have an open start, and a batch of 10^12 runs in the middle of a three-stage chain. These shapes are slow:
 - **A long schedule** is printed in full, as it's found. The runs come first, so you can see that and stop it.
 - **Loops whose own schedule is long** are played through before anything is printed, even by `--fill`, at about ten million steps a second. `a 1000000000039 -> 1000000000061 b` with a barely stocked queue back takes hours. So does a loop that passes one item round a trillion times, for each run of another loop that it shares a stage with. An open start on such a loop can multiply the wait by 10 or more, since each number that's tried plays it again.
 - **Many open starts on loops that share queues** cost their number times the size of those loops. A ring of 1,000 queues that are all `auto` takes half a second, and one of 10,000 takes a minute.
 - **Rates that keep multiplying** cost the square of the chain's length. 20,000 queues take 0.5 GB at `1000 -> 1001`, and 3 GB at the largest rates, before exit 5.
 - **A long chain where each stage has a bypass that has to grow** costs the square too. 100,000 stages take 40 s.
+- **`--together` on a long loop where each stage has a bypass** can cost the square of that loop's length before anything is printed. 30,000 stages took 15 s. A plain ring of a million takes 4 s.
 
 ## What's proved
 These hold for every pipeline, as it stands once it has been read. The claims on `main` and `judge` state them, in the terms of src/meaning.stet, src/draft.stet, src/printout.stet and src/fill.stet.
@@ -102,8 +131,10 @@ Otherwise it has printed the runs, the steps, the sizes and any chosen starts, a
 - Following the printed steps runs each stage that often, and leaves every queue with exactly what it started with.
 - No stage runs without enough input.
 - No queue holds more than its printed size, after any single run, and each one does reach its size.
+- With `--together`, the named stage has just one line of the schedule. The only exception is where no schedule has its runs in a row, and then a message has gone to standard error.
 
 A fault prints a message to standard error and nothing to standard output, and its exit code is true:
+- 2: the pipeline has no stage of the name that `--together` gives. Such a name never gets another code.
 - 3: no numbers of runs, however large, balance the rates.
 - 4: the rates balance, but no order of runs is a schedule, whatever numbers the open starts get within their ranges. With the highest, no order takes the loop's stages further than the runs that were found for the report.
 - 5: the rates balance, but every solution runs some stage 2^63 times or more.
@@ -121,16 +152,18 @@ Some of the proofs rely on these checks. One that failed would be a bug, and wou
 - Each stage of a reported stall lacks input from the one before it.
 - The graph library put the loops in order from upstream to downstream.
 - The numbers chosen for the open starts give a schedule. The whole pipeline is judged again with them.
-- Each step runs a stage, and the schedule ends only when every stage has had its runs. Of the checks in this list, only these and the stall's could fail after printing has begun.
+- Each step runs a stage, a batch's step has all of its stage's runs, and the schedule ends only when every stage has had its runs. Of the checks in this list, only these and the stall's could fail after printing has begun.
 
 ## What's only tested
 - Reading the input, with no queue or range lost or changed, and the wording and numbers of a fault's report.
 - That open starts give the very same steps and sizes as their numbers written in.
+- That a batch which isn't warned about can always be scheduled, so that no check fails. That a warning only comes where the batch is impossible, with the right numbers, and is followed by the usual output.
+- That `--together` is refused if it's repeated or has no name.
 - That the queues named in a fault's report show that fault by themselves.
 - That the program always reaches an answer: no check fails, no sum overflows, and the choice of steps comes to an end.
 - That a stall which a few runs reach is reported promptly, even beside a loop with a very long schedule.
 - That a pipeline with both too many runs and a stalled loop exits with 5.
-- That the sizes are small. Where only one route joins any two stages, whichever way the queues point, no schedule could use a smaller one.
+- That the sizes are small. Where only one route joins any two stages, whichever way the queues point, no schedule could use a smaller one, or with `--together`, none that has the batch.
 - That a full disk or a closed pipe is noticed, and that output which is cut short is the start of the whole.
 
-The tests compare the whole command with a slow model on generated pipelines of up to 20 stages, with and without open starts, and start schedules whose runs and rates reach 2^63 - 1. They also run it on 200,000 stages, on 10,000 loops with open starts and on a schedule of two million steps.
+The tests compare the whole command with a slow model on generated pipelines of up to 20 stages, with and without open starts and `--together`, and start schedules whose runs and rates reach 2^63 - 1. They also run it on 200,000 stages, on 10,000 loops with open starts and on a schedule of two million steps.
