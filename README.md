@@ -118,44 +118,52 @@ There's no limit on a pipeline's size, on a schedule's length or on the steps th
 - **`--together` on a long loop where each stage has a bypass** can cost the square of that loop's length before anything is printed. 30,000 stages took 15 s. A plain ring of a million takes 4 s.
 
 ## What's proved
-These hold for every pipeline, as it stands once it has been read. The claims on `main` and `judge` state them, in the terms of src/meaning.stet, src/draft.stet, src/printout.stet and src/fill.stet.
+These rules hold for every pipeline. They start from the command line and the input as they were read, since reading them is only tested. A rule marked *(checked)* relies on a check that's made on every call, so a bug there would stop the program with 101 and not give a wrong answer.
 
 When the command answers a pipeline with exit code 0:
-- Each open start got a number within its range, nothing else was changed, and those numbers give a schedule.
+- Each open start got a number within its range, and nothing else was changed.
+- Those numbers give a schedule *(checked)*.
 - Any other numbers in the ranges that give a schedule have more items on the first line where they differ. So no item is spare: one fewer on any open start that's above its LOW leaves no schedule.
 
-With `--fill`, it has printed the input with those numbers in place of the words that were read as open starts, and every other byte as it was. Finding where those words are is only tested.
+With `--fill`, it has printed the input with those numbers in place of the open starts, and every other byte as it was. Finding where the open starts are in the text is only tested.
 
-Otherwise it has printed the runs, the steps, the sizes and any chosen starts, and nothing else, and with the chosen numbers:
+Without `--fill`, it has printed the runs, the steps, the sizes and any chosen starts, and nothing else. With the chosen starts:
 - The numbers of runs balance every queue. Each is at least 1, and no solution runs any stage less often.
-- Following the printed steps runs each stage that often, and leaves every queue with exactly what it started with.
+- Following the printed steps runs each stage that often, and leaves every queue with exactly what it started with *(checked)*.
 - No stage runs without enough input.
-- No queue holds more than its printed size, after any single run, and each one does reach its size.
-- With `--together`, the named stage has just one line of the schedule. The only exception is where no schedule has its runs in a row, and then a message has gone to standard error.
+- No queue holds more than its printed size, after any single run, and each one does reach its size. That the sizes are small is only tested.
+- `--together` changes no stage's number of runs, and no chosen start.
+- With `--together`, the named stage has just one line of the schedule *(checked)*. The only exception is where no schedule has its runs in a row, and then a message is sent to standard error.
 
-A fault prints a message to standard error and nothing to standard output, and its exit code is true:
-- 2: the pipeline has no stage of the name that `--together` gives. Such a name never gets another code.
-- 3: no numbers of runs, however large, balance the rates.
-- 4: the rates balance, but no order of runs is a schedule, whatever numbers the open starts get within their ranges. With the highest, no order takes the loop's stages further than the runs that were found for the report.
+A fault sends a message to standard error and nothing to standard output. Its exit code is true of the pipeline:
+- 2: it has no stage of the name that `--together` gives. Such a name never gets another code.
+- 3: no numbers of runs, however large, balance the rates *(checked)*.
+- 4: the rates balance, but there's no schedule, whatever numbers the open starts get within their ranges *(checked)*.
 - 5: the rates balance, but every solution runs some stage 2^63 times or more.
 
-Printing only begins for a pipeline that has a schedule, and no stall can turn up after that. The only other codes that `main` returns for a pipeline are 101 and 141, after a write has failed. It's only 141 if the reader left, and nothing more is written to standard output after either.
+Printing only begins for a pipeline that has a schedule, so no fault is reported after that. That the printing then gets to the end, with any batch, is only tested. If a write fails, nothing more goes to standard output, and the exit code is 101 or 141. It's only 141 if the reader left.
+
+The claims on `main` and `judge` state these rules, in the terms of src/meaning.stet, src/draft.stet, src/printout.stet and src/fill.stet.
 
 ### Where the proofs stop
-- They're about a command that ends without a panic. They don't say that it always does, how long it takes, or what's in output that was cut short.
-- They reach the text of each step and of each cell in the two tables. A library lines the cells up, and that's only tested.
+- They don't say that the command always reaches an answer, how long it takes, or what's in output that was cut short.
+- They don't say what's in a message on standard error, or that it arrives. If standard error can't be written, the warning about a batch is lost, and the exit code is still 0.
+- They cover the text of each step and of each cell in the two tables. A library lines the cells up, and that's only tested.
 - They assume the claims of Stet's own libraries.
 
 ## What's checked on every call
-Some of the proofs rely on these checks. One that failed would be a bug, and would stop the program with 101.
+The proofs rely on these checks. One that failed would be a bug, and would stop the program with 101.
 - The two routes of a reported mismatch join up, and disagree.
-- Each stage of a reported stall lacks input from the one before it.
 - The graph library put the loops in order from upstream to downstream.
 - The numbers chosen for the open starts give a schedule. The whole pipeline is judged again with them.
-- Each step runs a stage, a batch's step has all of its stage's runs, and the schedule ends only when every stage has had its runs. Of the checks in this list, only these and the stall's could fail after printing has begun.
+- Each stage of a loop that's called stalled lacks input from the one before it.
+- Each step runs a stage, a batch's step has all of its stage's runs, and the schedule ends only when every stage has had its runs.
+
+The last two could fail after printing has begun, so only use a schedule that came with exit code 0.
 
 ## What's only tested
-- Reading the input, with no queue or range lost or changed, and the wording and numbers of a fault's report.
+- Reading the command line, and reading the input with no queue or range lost or changed.
+- The wording and numbers of a fault's report.
 - That open starts give the very same steps and sizes as their numbers written in.
 - That a batch which isn't warned about can always be scheduled, so that no check fails. That a warning only comes where the batch is impossible, with the right numbers, and is followed by the usual output.
 - That `--together` is refused if it's repeated or has no name.
