@@ -880,3 +880,30 @@ test "--together never changes a chosen start" (seed: u64) with scenarios {
     expect outcome.stdout == plain.stdout + model.chosen_section(edges, chosen)
   })
 }
+
+test "a loop that goes round once a pixel doesn't delay the open starts" with scenarios {
+  lines: List<(Text, Int)> = [
+    ("denoise 1 -> 1 gain", 0),
+    ("gain 1 -> 1 filter", 0),
+    ("filter 1 -> 1 denoise", 1),
+    ("filter 1 -> 8294400 stats", 0),
+    ("stats 1 -> 1 exposure", 0),
+    ("exposure 8294400 -> 1 gain", 8294400),
+    ("exposure 1 -> 1 camera", 1),
+  ]
+
+  camera = "camera 8294400 -> 1 denoise\n"
+  input = camera + lines.map(((ends, _)) => "{ends} start auto\n").join("")
+  filled = camera + lines.map(((ends, start)) => "{ends} start {start}\n").join("")
+  with_tool(() => {
+    expect run_command("--fill", input: input) == CommandResult { stdout: filled }
+  })
+}
+
+test "a loop that goes round a billion times doesn't delay another's open start" with scenarios {
+  loops = "a 1 -> 1 b\nb 1 -> 1 a start 1\nb 1 -> 1000000000 c\nc 1000000000 -> 1 a start"
+  with_tool(() => {
+    expect run_command("--fill", input: "{loops} auto\n")
+      == CommandResult { stdout: "{loops} 1000000000\n" }
+  })
+}
