@@ -907,3 +907,23 @@ test "a loop that goes round a billion times doesn't delay another's open start"
       == CommandResult { stdout: "{loops} 1000000000\n" }
   })
 }
+
+test "a stall after a billion turns of a small loop is reported at once" with scenarios {
+  input =
+    "a 1 -> 1 b\nb 1 -> 1 a start 1\na 1 -> 1000000000 c\nc 1000000000 -> 1 a start 999999999\n"
+  with_tool(() => {
+    expect run_command("", input: input) == CommandResult {
+      exit_code: 4,
+      stderr: """
+        balance: stalled loop: a -> c -> a
+        The rates match, but these queues start with too few items to keep it going:
+          line 3: a 1 -> 1000000000 c
+            c never runs: it needs 1000000000, and the queue holds 999999999
+          line 4: c 1000000000 -> 1 a start 999999999
+            a can't get past run 999999999: it needs 1, and the queue holds 0
+        Write "start auto" on one of these lines to have the number worked out.
+
+        """,
+    }
+  })
+}
