@@ -567,6 +567,12 @@ test "a stalled loop with no open start suggests one, though another loop has on
   })
 }
 
+// Returns the queues with the starts that --fill printed.
+fn with_numbers(edges: [Edge], filled: Str) -> List<Edge> {
+  numbers = filled.lines().map(line => line.cut_last(' ').1?.to_int() else panic("{line}"))
+  List.filled_by(edges.size, at => Edge { ..edges[at], start: numbers[at], open: none })
+}
+
 // Whether the queue at `index` can have `start` items, while the open starts after it are highest.
 fn could_start_with(edges: [Edge], chosen: [Edge], runs: [Int], index: Int, start: Int) -> Bool {
   // The model's sums are Ints, and a schedule takes no more from a queue than this.
@@ -589,15 +595,12 @@ test "no item is spare in a tangle of 20 stages with many open starts" (seed: u6
     outcome = run_command("--fill", input: model.input_for(edges))
     expect outcome.exit_code == 0
 
-    numbers =
-      outcome.stdout.lines().map(line => line.cut_last(' ').1?.to_int() else panic("{line}"))
-    chosen = List.filled_by(edges.size, at => Edge { ..edges[at], start: numbers[at], open: none })
+    chosen = with_numbers(edges, outcome.stdout)
     expect model.can_finish(chosen, runs)
     for index, edge in edges {
-      low = edge.open?.low else edge.start
-      expect low <= numbers[index] <= edge.start
-      expect numbers[index] == low
-        or not could_start_with(edges, chosen, runs, index, numbers[index] - 1)
+      (low, start) = (edge.open?.low else edge.start, chosen[index].start)
+      expect low <= start <= edge.start
+      expect start == low or not could_start_with(edges, chosen, runs, index, start - 1)
     }
   })
 }
@@ -926,4 +929,69 @@ test "a stall after a billion turns of a small loop is reported at once" with sc
         """,
     }
   })
+}
+
+// Returns small loops that are joined into larger ones, and runs that balance them. Each small loop
+// goes round at one of the paces, and every start is `auto`.
+fn loops_at_paces(edit rng: random.Rng, paces: [Int]) -> (List<Edge>, List<Int>) {
+  var runs = List<Int>(), ends = List<(Int, Int)>()
+  for pace in paces {
+    (first, size) = (runs.size, 1 + rng.below(3))
+    for at in 0..size {
+      runs.push(pace * (1 + rng.below(3)))
+      ends.push((first + at, first + (at + 1) % size))
+    }
+
+    if first > 0 {
+      ends.push((rng.below(first), first + rng.below(size)))
+      ends.push((first + rng.below(size), rng.below(first)))
+    }
+  }
+
+  rng.shuffle(edit ends)
+  auto = model.Range { low: 0, word: "auto" }
+  edges = ends.map(((from, to)) => {
+    Edge { ..matching_edge(edit rng, runs, from, to), start: Int.max_value(), open: auto }
+  })
+
+  (edges, runs)
+}
+
+test "the model's two ways to tell a stall agree" (seed: u64) {
+  var rng = random.new(seed)
+  runs = List.filled_by(6, _ => 1 + rng.below(12))
+  edges = tangle(edit rng, runs)
+  expect model.loops_can_finish(edges, runs) == model.can_finish(edges, runs)
+}
+
+// Expects the fewest items for each start, and a true report of the stall with one item fewer.
+fn check_prompt_answers(edit rng: random.Rng, paces: [Int]) {
+  (edges, runs) = loops_at_paces(edit rng, paces)
+  outcome = run_command("--fill", input: model.input_for(edges))
+  expect outcome.exit_code == 0
+
+  chosen = with_numbers(edges, outcome.stdout)
+  expect model.loops_can_finish(chosen, runs)
+  for index, edge in chosen {
+    if edge.start == 0 { continue }
+
+    so_far = chosen[..index] + [Edge { ..edge, start: edge.start - 1 }]
+    expect not model.loops_can_finish(so_far + edges[index + 1..], runs)
+
+    short = so_far + chosen[index + 1..]
+    stalled = run_command("", input: model.input_for(short))
+    expect stalled.exit_code == 4 and stalled.stdout == ""
+    model.expect_true_stall(short, stalled.stderr)
+  }
+}
+
+test "loops that go round billions of times delay no start and no stall" (seed: u64)
+    with scenarios {
+  var rng = random.new(seed), paces: List<Int> = [1, 1_000_000_000]
+  for _ in 0..rng.below(3) {
+    paces.push([1, 1000, 1_000_000_000, 1_000_000_000_000_000][rng.below(4)])
+  }
+
+  rng.shuffle(edit paces)
+  with_tool(() => check_prompt_answers(edit rng, paces))
 }

@@ -88,6 +88,43 @@ pub fn can_finish(edges: [Edge], runs: [Int], sizes: [Int]? = none) -> Bool {
   }
 }
 
+// The same answer as `can_finish` with no sizes, for runs that are too many to make one at a time.
+// It tries each loop of queues by itself.
+pub fn loops_can_finish(edges: [Edge], runs: [Int]) -> Bool {
+  edges.all(e => loops_from_can_finish([e], edges, runs))
+}
+
+// Tries each loop that continues the path, and passes no stage twice.
+fn loops_from_can_finish(path: [Edge], edges: [Edge], runs: [Int]) -> Bool {
+  reached = path[path.size - 1].to
+  if reached == path[0].from {
+    return play_ring(path, path.map(e => runs[e.to])).runs == path.map(e => runs[e.to])
+  }
+
+  path.any(e => e.from == reached)
+    or edges.all(e => e.from != reached or loops_from_can_finish(path + [e], edges, runs))
+}
+
+// For each queue of a loop, how often its consumer ran, and what it then held.
+data Played { runs: List<Int>, held: List<i128> }
+
+// Passes items round the loop until each consumer is stuck, or has had its `most` runs.
+fn play_ring(ring: [Edge], most: [Int]) -> Played {
+  var played = Played { runs: List.filled(ring.size, 0), held: ring.map(e => i128(e.start)) }
+  loop {
+    before = copy played.runs
+    for at, e in ring {
+      next = (at + 1) % ring.size
+      times = Int(min(played.held[at] / e.takes, most[at] - played.runs[at]))
+      played.runs[at] += times
+      played.held[at] -= i128(times) * e.takes
+      played.held[next] += i128(times) * ring[next].makes
+    }
+
+    if played.runs == before { return played }
+  }
+}
+
 // Runs the other stages as far as they can go, and then tries all of the stage's runs in a row.
 // Returns the first queue that held too few items for that, and how many it held.
 pub fn short_of_batch(edges: [Edge], runs: [Int], stage: Int) -> (Int, Int)? {
@@ -178,12 +215,7 @@ pub fn expect_true_stall(edges: [Edge], report: Str) {
   ring = named.map(index => edges[index])
   for at, e in ring { expect e.to == ring[(at + 1) % ring.size].from }
 
-  var held = ring.map(e => e.start), runs = List.filled(ring.size, 0)
-  while ring.find_where(e => after_run(ring, held, e.to) is not none) is some(at) {
-    held = after_run(ring, held, ring[at].to) else panic("it could run")
-    runs[at] += 1
-  }
-
+  Played { runs, held } = play_ring(ring, List.filled(ring.size, Int.max_value()))
   var expected = "balance: stalled loop: {ring.map(e => "s{e.from} -> ").join("")}s{ring[0].from}\n"
   expected.add("The rates match, but these queues start with too few items to keep it going:\n")
   for at, e in ring {
