@@ -10,27 +10,24 @@ import ./balance { Balanced }
 import ./meaning { has_schedule, level, then_run }
 import ./pipeline { Queue, Stage }
 import ./progress { Progress }
+import ./room { Room, Wait, portion }
 import ./stall { Stall }
 
 // A stage runs this many times in a row.
 pub data Step { stage: Stage, times: Int }
 
-// A stage can't run because of the queue at this position.
-data Wait { stage: Stage, queue: Size }
-
 // Gives out a schedule a step at a time, since a few lines of input can call for billions.
 pub type Scheduler { pub readonly progress: Progress, policy: Policy }
 
-pub spec fn Scheduler.together(self) -> Stage? { @policy.together }
+pub spec fn Scheduler.together(self) -> Stage? { @policy.room.together }
 
-// Starts each queue with the least room that any schedule could need. If a stage is given, all its
-// runs make one step, and its loops have to allow that.
-pub fn Scheduler.new(take balanced: Balanced, together: Stage? = none) -> Scheduler {
+// Starts with this much room. If it keeps a stage's runs together, they make one step, and that
+// stage's loops have to allow it.
+pub fn Scheduler.new(take balanced: Balanced, take room: Room) -> Scheduler {
   claim result.progress.balanced == balanced and result.progress.order.size == 0
-  claim result.together() == together
+  claim result.together() == room.together
 
-  room = balanced.pipeline.queues.map(queue => least_room(queue, balanced, together))
-  policy = Policy(balanced, room, together)
+  policy = Policy(balanced, room)
   Scheduler { progress: Progress(balanced), policy }
 }
 
@@ -38,8 +35,7 @@ pub fn Scheduler.new(take balanced: Balanced, together: Stage? = none) -> Schedu
 pub fn Scheduler.with_any_room(take balanced: Balanced) -> Scheduler {
   claim result.progress.balanced == balanced
 
-  policy = Policy(balanced, List.filled(balanced.pipeline.queues.size, i128.max_value()), none)
-  Scheduler { progress: Progress(balanced), policy }
+  Scheduler(balanced, Room.unlimited(balanced))
 }
 
 // Returns none when the schedule is complete. Fails with a Stall.
@@ -80,7 +76,7 @@ pub fn Scheduler.next(edit self) -> Step? {
   loop {
     invariant times >= 0 and @progress.order == then_run(old @progress.order, stage, times)
 
-    ran = @progress.run(stage, @policy.runs_with_room(@progress, stage))
+    ran = @progress.run(stage, @policy.room.fitting_runs(@progress, stage))
     if ran == 0 { panic("a stage was chosen that couldn't run") }
     proof runs_add_up(old @progress.order, stage, times, ran)
     times += ran
@@ -89,7 +85,7 @@ pub fn Scheduler.next(edit self) -> Step? {
     // It's chosen again if one of its queues has just been given more room.
     if @policy.free_stage(@progress) == stage { continue }
 
-    if stage == @policy.together and times != @progress.balanced.runs[stage] {
+    if stage == @policy.room.together and times != @progress.balanced.runs[stage] {
       panic("a batch was split")
     }
 
@@ -104,37 +100,8 @@ proof fn runs_add_up(order: [Stage], stage: Stage, first: Int, more: Int) {
   if more > 0 { runs_add_up(order, stage, first, more - 1) }
 }
 
-// A queue's level only moves by multiples of the gcd of its rates. Every schedule takes it to the
-// highest such level that's still too low for the consumer, or else above it, and then adds to it.
-fn least_room(queue: Queue, balanced: Balanced, together: Stage?) -> i128 {
-  adds = portion(queue, queue.producer, balanced, together)
-  takes = portion(queue, queue.consumer, balanced, together)
-
-  // A batch moves all of a schedule's items, which is a multiple of the other end's rate.
-  unit = if queue.producer == together or queue.consumer == together {
-    Int(min(adds, takes))
-  } else {
-    queue.produces.gcd(queue.consumes)
-  }
-
-  highest_short = takes - unit + queue.start % unit
-  max(highest_short + adds, queue.start)
-}
-
-// Returns how many items the stage has to add to the queue, or take from it, in one go. Even in a
-// batch, its own queue only needs enough for one run, which puts that back.
-fn portion(queue: Queue, stage: Stage, balanced: Balanced, together: Stage?) -> i128 {
-  rate = i128(if stage == queue.consumer { queue.consumes } else { queue.produces })
-  if stage == together and queue.producer != queue.consumer {
-    rate * balanced.runs[stage]
-  } else {
-    rate
-  }
-}
-
 type Policy {
-  together: Stage?,         // the stage that makes all its runs in one batch
-  room: List<i128>,         // for each queue
+  room: Room,
   goals: List<Stage>,       // the stages to finish, last first
   waits: List<Wait>,        // each waits for the stage of the next
   waiting_at: List<Size?>,  // for each stage, its position in `waits`
@@ -143,10 +110,9 @@ type Policy {
 }
 
 // Downstream stages are finished first, so that items are pulled through and don't sit in queues.
-fn Policy.new(balanced: Balanced, take room: List<i128>, together: Stage?) -> Policy {
+fn Policy.new(balanced: Balanced, take room: Room) -> Policy {
   count = balanced.runs.size
   Policy {
-    together,
     room,
     goals: balanced.pipeline.loop_groups().order.reversed().map(stage => Size(stage)),
     waits: [],
@@ -173,7 +139,10 @@ fn Policy.free_stage(edit self, progress: Progress) -> Stage? {
 // Returns the stage that the last wait is for, or the next goal if nothing is waiting.
 fn Policy.awaited_stage(edit self, progress: Progress) -> Stage? {
   while @waits.last() is some(wait) {
-    if @shortage(progress, wait) > 0 { return queue_of(progress, wait).across_from(wait.stage) }
+    if @room.shortage(progress, wait) > 0 {
+      return queue_of(progress, wait).across_from(wait.stage)
+    }
+
     @end_waits_from(@waits.size - 1)
   }
 
@@ -185,32 +154,11 @@ fn Policy.first_wait(edit self, progress: Progress, stage: Stage) -> Wait? {
   queues = progress.balanced.pipeline.queues_at[stage]
   while @cleared[stage] < queues.size {
     wait = Wait { stage, queue: queues[@cleared[stage]] }
-    if @shortage(progress, wait) > 0 { return wait }
+    if @room.shortage(progress, wait) > 0 { return wait }
     @cleared[stage] += 1
   }
 
   none
-}
-
-// Returns how many more items, or how much more room, the stage needs in that queue before it runs.
-fn Policy.shortage(self, progress: Progress, wait: Wait) -> i128 {
-  queue = queue_of(progress, wait)
-  held = progress.held(queue)
-  items = portion(queue, wait.stage, progress.balanced, @together)
-  if wait.stage == queue.consumer { items - held } else { held + items - @room[wait.queue] }
-}
-
-fn Policy.runs_with_room(self, progress: Progress, stage: Stage) -> Int {
-  var times = progress.runs_left(stage)
-  for index in progress.balanced.pipeline.queues_at[stage] {
-    queue = progress.balanced.pipeline.queues[index]
-    if queue.consumer == stage { continue }
-
-    fitting = (@room[index] - progress.held(queue)) / queue.produces
-    if fitting < times { times = Int(fitting) }
-  }
-
-  times
 }
 
 // The waits from `first` on form a circle. Gives more room to the full queue among them that needs
@@ -230,7 +178,7 @@ fn Policy.break_circle(edit self, progress: Progress, first: Size) {
   }
 
   at = growths.find(cheapest) else panic("the least growth is one of them")
-  @room[circle[at].queue] += cheapest
+  @room.sizes[circle[at].queue] += cheapest
   @end_waits_from(first + at)
 }
 
@@ -240,9 +188,9 @@ fn Policy.growth(self, progress: Progress, wait: Wait, waiter: Wait) -> i128? {
   full = queue_of(progress, wait)
   if wait.stage == full.consumer { return none }
 
-  rate = portion(queue_of(progress, waiter), wait.stage, progress.balanced, @together)
-  runs = (@shortage(progress, waiter) + rate - 1) / rate
-  @shortage(progress, wait) + (runs - 1) * full.produces
+  rate = portion(queue_of(progress, waiter), wait.stage, progress.balanced, @room.together)
+  runs = (@room.shortage(progress, waiter) + rate - 1) / rate
+  @room.shortage(progress, wait) + (runs - 1) * full.produces
 }
 
 fn Policy.end_waits_from(edit self, first: Size) {

@@ -4,9 +4,10 @@ import ./parse
 
 // Returns the schedule, as in "4a b", and the most that each queue held.
 fn plan(text: Str, together: Str? = none) -> (Text, List<i128>) {
-  pipeline = parse.draft_from(text).highest
+  balanced = balance.solve(parse.draft_from(text).highest)
+  pipeline = balanced.pipeline
   batch = pipeline.names.find_where(name => name == together)
-  var scheduler = Scheduler(balance.solve(pipeline), batch), words = List<Text>()
+  var scheduler = Scheduler(balanced, Room.least(balanced, batch)), words = List<Text>()
   while scheduler.next() is some(step) {
     name = pipeline.names[step.stage]
     words.push(if step.times == 1 { name } else { "{step.times}{name}" })
@@ -82,7 +83,7 @@ test "the largest runs, rates and starting items don't stop a schedule" (seed: u
   balanced = balance.solve(parse.draft_from(text).highest)
   batches: [Stage?; 2] = [none, Size(rng.below(balanced.runs.size))]
   for together in batches {
-    var scheduler = Scheduler(balanced, together)
+    var scheduler = Scheduler(balanced, Room.least(balanced, together))
     for _ in 0..100 {
       expect scheduler.next() is not none or scheduler.progress.is_finished()
     }
