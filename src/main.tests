@@ -2,6 +2,7 @@
 import random
 import server/scenarios { CommandResult, read_file, run_command, write_file }
 import ./model { Edge }
+import ./samples { loops_at_paces, matching_edge, tangle }
 
 const mapping: Str = embed "../examples/mapping.txt"
 const shuttle: Str = embed "../examples/shuttle.txt"
@@ -187,14 +188,6 @@ fn blamed(edges: [Edge], report: Str) -> List<Edge> {
   named
 }
 
-// Returns a queue that's balanced when the stages run as often as `runs` says.
-fn matching_edge(edit rng: random.Rng, runs: [Int], from: Int, to: Int) -> Edge {
-  items = runs[from] / runs[from].gcd(runs[to]) * runs[to] * (1 + rng.below(2))
-  makes = items / runs[from]
-  takes = items / runs[to]
-  Edge { from, makes, to, takes, start: rng.below(3) * rng.below(makes + takes + 1) }
-}
-
 test "matches the model on any rates" (seed: u64) with scenarios {
   var rng = random.new(seed)
   edges = List.filled_by(1 + rng.below(4), _ => Edge {
@@ -245,22 +238,6 @@ test "with one route between any two stages, no queue could be smaller" (seed: u
       expect not model.can_finish(edges, printed.runs, sizes)
     }
   })
-}
-
-// Returns queues among many stages, whose rates match. Most lead to a later stage, and the rest
-// start with enough items that they only sometimes stall.
-fn tangle(edit rng: random.Rng, runs: [Int]) -> List<Edge> {
-  var edges = List<Edge>()
-  for _ in 0..2 * runs.size {
-    (a, b) = (rng.below(runs.size), rng.below(runs.size))
-    is_feedback = a == b or rng.below(5) == 0
-    (from, to) = if is_feedback { (max(a, b), min(a, b)) } else { (min(a, b), max(a, b)) }
-    var edge = matching_edge(edit rng, runs, from, to)
-    if is_feedback { edge.start += edge.takes * rng.below(2 * runs[to] + 1) }
-    edges.push(edge)
-  }
-
-  edges
 }
 
 test "a tangle of 20 stages gets its whole schedule, if it has one" (seed: u64) with scenarios {
@@ -929,32 +906,6 @@ test "a stall after a billion turns of a small loop is reported at once" with sc
         """,
     }
   })
-}
-
-// Returns small loops that are joined into larger ones, and runs that balance them. Each small loop
-// goes round at one of the paces, and every start is `auto`.
-fn loops_at_paces(edit rng: random.Rng, paces: [Int]) -> (List<Edge>, List<Int>) {
-  var runs = List<Int>(), ends = List<(Int, Int)>()
-  for pace in paces {
-    (first, size) = (runs.size, 1 + rng.below(3))
-    for at in 0..size {
-      runs.push(pace * (1 + rng.below(3)))
-      ends.push((first + at, first + (at + 1) % size))
-    }
-
-    if first > 0 {
-      ends.push((rng.below(first), first + rng.below(size)))
-      ends.push((first + rng.below(size), rng.below(first)))
-    }
-  }
-
-  rng.shuffle(edit ends)
-  auto = model.Range { low: 0, word: "auto" }
-  edges = ends.map(((from, to)) => {
-    Edge { ..matching_edge(edit rng, runs, from, to), start: Int.max_value(), open: auto }
-  })
-
-  (edges, runs)
 }
 
 test "the model's two ways to tell a stall agree" (seed: u64) {

@@ -61,6 +61,9 @@ pub fn Pipeline.new(take names: List<Text>, take queues: List<Queue>) -> Pipelin
   Pipeline { names, queues, queues_at }
 }
 
+// The stages and the queues together, as a measure of what it costs to visit them all.
+pub fn Pipeline.size(self) -> Int { @names.size + @queues.size }
+
 pub fn Pipeline.set_start(edit self, index: Size, start: Count) { @queues[index].start = start }
 
 fn Pipeline.flow(self) -> graph.Graph {

@@ -5,12 +5,17 @@ part proofs/progress
 import ./balance { Balanced }
 import ./meaning { level, never_overfills, never_starves, reaches, then_run }
 import ./pipeline { Count, Pipeline, Queue, Stage }
+import ./repeats { repeated }
+
+// An earlier point in the order, and how often each stage had run by then.
+pub type Mark { done: List<Count>, order: ProofOnly<List<Stage>> }
 
 pub type Progress {
   pub readonly balanced: Balanced,
   pub readonly done: List<Count>,              // how often each stage has run
   pub readonly peaks: List<i128>,              // the most that each queue has held
   pub readonly order: ProofOnly<List<Stage>>,  // every run so far
+  pub readonly marks: List<Mark>,
 }
   claim @done.size == @balanced.runs.size and @peaks.size == @balanced.pipeline.queues.size
   claim every stage, runs in @done {
@@ -21,13 +26,14 @@ pub type Progress {
     never_overfills(queue, @order, @peaks[index])
   }
   claim every index, queue in @balanced.pipeline.queues { reaches(queue, @order, @peaks[index]) }
+  claim every mark in @marks { is_on_the_way(mark, @order, @done.size) }
 
 pub fn Progress.new(take balanced: Balanced) -> Progress {
   claim result.balanced == balanced and result.order.size == 0
 
   done = List.filled(balanced.runs.size, Count(0))
   peaks = balanced.pipeline.queues.map(queue => i128(queue.start))
-  Progress { balanced, done, peaks, order: proof_only([]) }
+  Progress { balanced, done, peaks, order: proof_only([]), marks: [] }
 }
 
 pub fn Progress.held(self, queue: Queue) -> i128 { queue.held_after(@done) }
@@ -79,6 +85,77 @@ pub fn Progress.run(edit self, stage: Stage, wanted: Int) -> Int {
   }
 
   times
+}
+
+// Marks this point, in place of the mark at `index` or else after the last.
+pub fn Progress.set_mark(edit self, index: Size) {
+  claim @balanced == old @balanced
+
+  mark = Mark { done: @done, order: @order }
+  if index == @marks.size { @marks.push(mark) } else { @marks[index] = mark }
+}
+
+pub fn Progress.runs_since(self, mark: Mark, stage: Stage) -> Int {
+  @done[stage] - mark.done[stage]
+}
+
+pub fn Progress.gain_since(self, mark: Mark, queue: Queue) -> i128 {
+  @held(queue) - queue.held_after(mark.done)
+}
+
+// Makes the runs since the mark at `index` again, `times` times over.
+pub fn Progress.repeat(edit self, index: Size, times: Int) {
+  require times >= 0
+  claim @balanced == old @balanced
+
+  mark = @marks[index]
+  if not @can_repeat(mark, times) { panic("runs were skipped that couldn't have been made") }
+
+  done = List.filled_by(@done.size, stage => Count(@done[stage] + times * @runs_since(mark, stage)))
+  peaks = List.filled_by(@peaks.size, at => {
+    max(@peaks[at], @balanced.pipeline.queues[at].held_after(done))
+  })
+
+  spec lap = @order[mark.order.size..]
+  prove @order == mark.order + lap
+  prove every stage in 0..done.size { lap.count_of(stage) == @runs_since(mark, stage) }
+  prove every queue in @balanced.pipeline.queues { allows_laps(queue, @order, lap, times) } by {
+    level_is_held(queue, @order, @done)
+    level_is_held(queue, mark.order, mark.done)
+    gains_add_up(queue, mark.order, lap)
+    prove gain_in(queue, lap) == @gain_since(mark, queue)
+  }
+
+  @peaks = peaks
+  @done = done
+  @order = proof_only(@order + repeated(lap, times))
+
+  prove every stage, runs in @done { runs == @order.count_of(stage) } by {
+    counts_after_laps(old @order, lap, times, stage)
+  }
+
+  prove every at, queue in @balanced.pipeline.queues {
+    never_starves(queue, @order)
+      and never_overfills(queue, @order, @peaks[at])
+      and reaches(queue, @order, @peaks[at])
+  } by {
+    level_is_held(queue, @order, @done)
+    level_after_laps(queue, old @order, lap, times)
+    laps_are_safe(queue, mark.order, lap, times, @peaks[at])
+    more_runs_reach(queue, old @order, repeated(lap, times), @peaks[at])
+  }
+}
+
+// The runs fit in each stage's share. They leave each queue as it was, or only add to it, or only
+// take items that it has.
+fn Progress.can_repeat(self, mark: Mark, times: Int) -> Bool {
+  (every stage in 0..@done.size { i128(times) * @runs_since(mark, stage) <= @runs_left(stage) })
+    and @balanced.pipeline.queues.all(queue => {
+      gain = @gain_since(mark, queue)
+      gain == 0
+        or @runs_since(mark, queue.consumer) == 0
+        or (@runs_since(mark, queue.producer) == 0 and @held(queue) + times * gain >= 0)
+    })
 }
 
 // Brings the peaks of the stage's queues up to date.

@@ -36,8 +36,8 @@ pub fn Room.fitting_runs(self, progress: Progress, stage: Stage) -> Int {
     queue = progress.balanced.pipeline.queues[index]
     if queue.consumer == stage { continue }
 
-    fitting = (@sizes[index] - progress.held(queue)) / queue.produces
-    if fitting < times { times = Int(fitting) }
+    free = @sizes[index] - progress.held(queue)
+    if free < i128(times) * queue.produces { times = Int(free / queue.produces) }
   }
 
   times

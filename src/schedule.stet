@@ -7,6 +7,7 @@
 //
 // A stage whose runs are kept together waits until it has input and room for all of them.
 import ./balance { Balanced }
+import ./laps { Laps }
 import ./meaning { has_schedule, level, then_run }
 import ./pipeline { Queue, Stage }
 import ./progress { Progress }
@@ -93,6 +94,17 @@ pub fn Scheduler.next(edit self) -> Step? {
   }
 }
 
+// Call this after each step, if the steps themselves aren't wanted. It moves on past any that would
+// only repeat earlier ones.
+pub fn Scheduler.skip_laps(edit self) {
+  claim @progress.balanced == old @progress.balanced
+
+  @policy.laps.after_step(edit @progress, @policy.room)
+}
+
+// Counts the steps that `skip_laps` has followed or skipped.
+pub fn Scheduler.steps(self) -> i128 { @policy.laps.steps }
+
 proof fn runs_add_up(order: [Stage], stage: Stage, first: Int, more: Int) {
   require first >= 0, more >= 0
   claim then_run(then_run(order, stage, first), stage, more) == then_run(order, stage, first + more)
@@ -100,6 +112,7 @@ proof fn runs_add_up(order: [Stage], stage: Stage, first: Int, more: Int) {
   if more > 0 { runs_add_up(order, stage, first, more - 1) }
 }
 
+// Laps relies on its choices depending only on the stages that are finished and on what each lacks.
 type Policy {
   room: Room,
   goals: List<Stage>,       // the stages to finish, last first
@@ -107,6 +120,7 @@ type Policy {
   waiting_at: List<Size?>,  // for each stage, its position in `waits`
   // For each stage, how many of its queues are known not to block it. Only its own run undoes that.
   cleared: List<Size>,
+  laps: Laps = Laps(),
 }
 
 // Downstream stages are finished first, so that items are pulled through and don't sit in queues.
@@ -179,6 +193,7 @@ fn Policy.break_circle(edit self, progress: Progress, first: Size) {
 
   at = growths.find(cheapest) else panic("the least growth is one of them")
   @room.sizes[circle[at].queue] += cheapest
+  @laps.forget()
   @end_waits_from(first + at)
 }
 

@@ -13,6 +13,9 @@ import ./rounds
 import ./schedule { Scheduler }
 import ./stall { Stall }
 
+// The steps that may go into choosing which loop to report, once it's known that one stalls.
+const report_patience = 20_000_000
+
 // A pipeline that can be scheduled. Only one of these can be printed.
 pub type Runnable { pub readonly balanced: Balanced }
   claim has_schedule(@balanced.pipeline)
@@ -93,7 +96,7 @@ fn find_stall(balanced: Balanced) -> Stall? {
     panic("a part of a balanced pipeline couldn't be balanced")
   }
 
-  if stall_in_loops(loops) is some(found) { return found }
+  if stall_in_loops(loops, report_patience) is some(found) { return found }
 
   prove every order: Order {
     if is_schedule(only_loops, order.stages) { has_schedule(balanced.pipeline) }
@@ -105,7 +108,10 @@ fn find_stall(balanced: Balanced) -> Stall? {
 }
 
 // Plays a pipeline through its whole schedule, so it's for one whose queues are all on loops.
-pub fn stall_in_loops(take loops: Balanced) -> Stall? {
+//
+// If several loops stall, it returns the one that would be met first if no step were skipped,
+// unless telling which takes more work than `patience` steps.
+pub fn stall_in_loops(take loops: Balanced, patience: Int = 0) -> Stall? {
   claim if result is some(found) {
     every queue in found.queues { (old loops).pipeline.queues.has(queue) }
   }
@@ -113,19 +119,26 @@ pub fn stall_in_loops(take loops: Balanced) -> Stall? {
   claim if result is none { has_schedule((old loops).pipeline) }
 
   // Whenever the steps have doubled, a fraction of their work goes to giving every stage a turn.
-  steps_per_round = 8 * (loops.pipeline.names.size + loops.pipeline.queues.size)
+  size = loops.pipeline.size()
+  steps_per_round = 8 * size
   spec pipeline = loops.pipeline
   var scheduler = Scheduler.with_any_room(loops), steps = 0, round_count = 1
   loop {
     invariant scheduler.progress.balanced.pipeline == pipeline
 
-    step = scheduler.next() catch found { return found }
+    step = scheduler.next() catch found {
+      // The steps that were skipped have earned rounds too, and those would have come first.
+      earned = Int(scheduler.steps() / steps_per_round)
+      return rounds.stall_within(scheduler.progress.balanced, earned, patience / size) else found
+    }
+
     if step is none {
       spec played = Order { stages: scheduler.progress.order }
       prove is_schedule(pipeline, played.stages)
       return none
     }
 
+    scheduler.skip_laps()
     steps += 1
     if steps == round_count * steps_per_round {
       if rounds.stall_within(scheduler.progress.balanced, round_count) is some(found) {
