@@ -1,7 +1,7 @@
 # Notes
 
 ## Open questions
-- **What should `--together` do when a loop has too few items for the batch?** With `track 1 -> 1 detect start 1` and a queue back, `detect` can't run twice in a row in any order, and the ticket doesn't say what happens then. Forcing the batch would break rule 2, raising a start would break rule 10 or 13, and a fault would break rule 7. So the command prints the schedule that it would without the option, says why on standard error, and exits with 0. Would you rather have a new fault, or several smaller batches?
+- **When several loops stall, must the report always name the same one as before?** It names the loop that playing step by step meets first, and nearly always finds that by skipping repeats. But with two slow loops whose turns never line up, say, telling which comes first can take hours, though a stalled loop is known at once. So after 10 to 20 million steps that can't be skipped, it reports the one that it knows. That report is just as true, and where only one loop stalls it's the same. Would you rather wait?
 
 ## Rules that always hold
 1. After one full schedule, every queue holds exactly what it started with.
@@ -34,4 +34,4 @@
 - The warning about a batch that a loop rules out comes before the output. It quotes the first of the stage's input queues that can't gather enough, and `--fill` never gives it.
 - Stages are listed in the order that they're first named, and queues in the order of their lines. The same input always gives the same output.
 - There's no limit on a pipeline's size, on the steps that are tried or on a schedule's length. Only runs of one stage in a row are folded into a line. A schedule is printed as it's found, in memory that doesn't grow with it.
-- Before anything is printed, even by `--fill`, each loop is played through its own shortest schedule. So a loop that takes billions of steps delays the answer by minutes or more. It doesn't hold up the report of a stall that's reached in a few rounds, in each of which every stage runs as far as it can.
+- Before anything is printed, even by `--fill`, the loops are checked. A small loop that goes round many times for each turn of a slower one doesn't delay that, but a loop whose own shortest schedule has billions of steps delays it by minutes or more. That doesn't hold up the report of a stall that's reached in a few rounds, in each of which every stage runs as far as it can.

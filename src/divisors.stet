@@ -39,6 +39,14 @@ proof fn gcd_divides(a: Int, b: Int) {
   if b > 0 { gcd_divides(b, a % b) }
 }
 
+pub proof fn gcd_divides_multiples(a: Int, b: Int, multiple: Int) {
+  require a > 0, b > 0, multiple > 0, multiple % a == 0 or multiple == b
+  claim multiple % euclid(a, b) == 0
+
+  gcd_divides(a, b)
+  prove multiple == b or multiple == multiple / a * (a / euclid(a, b)) * euclid(a, b)
+}
+
 proof fn coprime_by_weights(a: Int, b: Int, weights: Weights) {
   require a > 0, b > 0, weights.a * a + weights.b * b == 1
   claim are_coprime(a, b) and are_coprime(b, a)

@@ -946,3 +946,12 @@ test "loops that go round billions of times delay no start and no stall" (seed: 
   rng.shuffle(edit paces)
   with_tool(() => check_prompt_answers(edit rng, paces))
 }
+
+test "a small loop may be inside two slow ones whose turns never line up" with scenarios {
+  (m, n) = (1_000_000_007, 1_999_999_973)
+  small = "a 1 -> 1 b\nb 1 -> 1 a start 1\nb 1 -> {m} c\nb 1 -> {n} d\n"
+  with_tool(() => {
+    expect run_command("--fill", input: "{small}c {m} -> 1 a start auto\nd {n} -> 1 a start auto\n")
+      == CommandResult { stdout: "{small}c {m} -> 1 a start {m}\nd {n} -> 1 a start {n}\n" }
+  })
+}

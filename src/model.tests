@@ -98,7 +98,11 @@ pub fn loops_can_finish(edges: [Edge], runs: [Int]) -> Bool {
 fn loops_from_can_finish(path: [Edge], edges: [Edge], runs: [Int]) -> Bool {
   reached = path[path.size - 1].to
   if reached == path[0].from {
-    return play_ring(path, path.map(e => runs[e.to])).runs == path.map(e => runs[e.to])
+    var common = runs[reached]
+    for e in path { common = common.gcd(runs[e.to]) }
+
+    own_runs = path.map(e => runs[e.to] / common)
+    return play_ring(path, own_runs).runs == own_runs
   }
 
   path.any(e => e.from == reached)

@@ -9,12 +9,13 @@ import ./meaning {
 }
 import ./pipeline { Pipeline }
 import ./rates { Mismatch }
+import ./rings
 import ./rounds
 import ./schedule { Scheduler }
 import ./stall { Stall }
 
 // The steps that may go into choosing which loop to report, once it's known that one stalls.
-const report_patience = 20_000_000
+const report_patience = 10_000_000
 
 // A pipeline that can be scheduled. Only one of these can be printed.
 pub type Runnable { pub readonly balanced: Balanced }
@@ -118,20 +119,15 @@ pub fn stall_in_loops(take loops: Balanced, patience: Int = 0) -> Stall? {
 
   claim if result is none { has_schedule((old loops).pipeline) }
 
-  // Whenever the steps have doubled, a fraction of their work goes to giving every stage a turn.
-  size = loops.pipeline.size()
-  steps_per_round = 8 * size
+  // Whenever the steps have doubled, a fraction of their work goes to giving every stage a turn,
+  // and another to trying each ring by itself.
+  spacing = steps_per_round(loops.pipeline)
   spec pipeline = loops.pipeline
   var scheduler = Scheduler.with_any_room(loops), steps = 0, round_count = 1
   loop {
     invariant scheduler.progress.balanced.pipeline == pipeline
 
-    step = scheduler.next() catch found {
-      // The steps that were skipped have earned rounds too, and those would have come first.
-      earned = Int(scheduler.steps() / steps_per_round)
-      return rounds.stall_within(scheduler.progress.balanced, earned, patience / size) else found
-    }
-
+    step = scheduler.next() catch found { return earlier_stall(scheduler, patience) else found }
     if step is none {
       spec played = Order { stages: scheduler.progress.order }
       prove is_schedule(pipeline, played.stages)
@@ -140,12 +136,27 @@ pub fn stall_in_loops(take loops: Balanced, patience: Int = 0) -> Stall? {
 
     scheduler.skip_laps()
     steps += 1
-    if steps == round_count * steps_per_round {
+    if steps == round_count * spacing {
       if rounds.stall_within(scheduler.progress.balanced, round_count) is some(found) {
         return found
+      }
+
+      match rings.try_each(scheduler.progress.balanced, steps / 4) {
+        :clear => return none
+        :stalled(found) if steps >= patience => return earlier_stall(scheduler, patience) else found
+        :stalled(_) | :gave_up => {}
       }
 
       round_count *= 2
     }
   }
+}
+
+fn steps_per_round(pipeline: Pipeline) -> Int { 8 * pipeline.size() }
+
+// The steps that were skipped have earned rounds too. Returns the stall that those would have met.
+fn earlier_stall(scheduler: Scheduler, patience: Int) -> Stall? {
+  loops = scheduler.progress.balanced
+  earned = Int(scheduler.steps() / steps_per_round(loops.pipeline))
+  rounds.stall_within(loops, earned, most_played: patience / loops.pipeline.size())
 }
