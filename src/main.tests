@@ -955,3 +955,54 @@ test "a small loop may be inside two slow ones whose turns never line up" with s
       == CommandResult { stdout: "{small}c {m} -> 1 a start {m}\nd {n} -> 1 a start {n}\n" }
   })
 }
+
+test "a queue that a batch's bypass doesn't need stays small" with scenarios {
+  input = "left 1 -> 1 detect\nright 2 -> 2 log\nimu 180 -> 3 log\nleft 1 -> 1 log\n"
+    + "right 1 -> 1 detect\nimu 60 -> 1 detect start 61\n"
+
+  with_tool(() => {
+    outcome = run_command("--together detect", input: input)
+    expect outcome.exit_code == 0 and outcome.stdout.contains("\n  detect x60\n")
+    expect outcome.stdout.ends_with("""
+      Queue            Line  Start  Size
+      left -> detect      1      0    60
+      right -> log        2      0     2
+      imu -> log          3      0   180
+      left -> log         4      0     1
+      right -> detect     5      0    60
+      imu -> detect       6     61   121
+
+      """)
+  })
+}
+
+test "a queue is only as large as it has to be, though that takes more steps" with scenarios {
+  input = "lidar 1 -> 2 mapper\nlidar 6 -> 1 deskew start 5\n"
+    + "deskew 1 -> 12 mapper\ndeskew 1 -> 12 mapper start 7\n"
+
+  with_tool(() => {
+    expect run_command("", input: input) == CommandResult {
+      stdout: """
+        Stage   Runs
+        lidar      2
+        mapper     1
+        deskew    12
+
+        Schedule
+          deskew x5
+          lidar
+          deskew x6
+          lidar
+          deskew
+          mapper
+
+        Queue             Line  Start  Size
+        lidar -> mapper      1      0     2
+        lidar -> deskew      2      5     6
+        deskew -> mapper     3      0    12
+        deskew -> mapper     4      7    19
+
+        """,
+    }
+  })
+}
