@@ -2,7 +2,7 @@
 import random
 import server/scenarios { CommandResult, read_file, run_command, write_file }
 import ./model { Edge }
-import ./samples { loops_at_paces, matching_edge, tangle }
+import ./samples { bypasses, loops_at_paces, matching_edge, tangle }
 
 const mapping: Str = embed "../examples/mapping.txt"
 const shuttle: Str = embed "../examples/shuttle.txt"
@@ -169,6 +169,7 @@ fn check_with_model(edges: [Edge], stages: Int, most: Int) -> CommandResult {
     printed = model.read_output(outcome.stdout, stages)
     expect printed.runs == runs
     model.expect_sound(edges, printed)
+    model.expect_no_spare_room(edges, printed)
   } else {
     expect outcome.exit_code == 4 and outcome.stdout == ""
     expect not model.can_finish(blamed(edges, outcome.stderr), runs)
@@ -248,7 +249,9 @@ test "a tangle of 20 stages gets its whole schedule, if it has one" (seed: u64) 
     outcome = run_command("", input: model.input_for(edges))
     if model.can_finish(edges, runs) {
       expect outcome.exit_code == 0 and outcome.stderr == ""
-      model.expect_sound(edges, model.read_output(outcome.stdout, runs.size))
+      printed = model.read_output(outcome.stdout, runs.size)
+      model.expect_sound(edges, printed)
+      model.expect_no_spare_room(edges, printed)
     } else {
       expect outcome.exit_code == 4 and outcome.stdout == ""
       expect not model.can_finish(blamed(edges, outcome.stderr), runs)
@@ -805,6 +808,7 @@ fn check_together(edges: [Edge], stages: Int, stage: Int) -> CommandResult {
     printed = model.read_output(outcome.stdout, stages)
     expect printed.runs == runs
     model.expect_sound(edges, printed)
+    model.expect_no_spare_room(edges, printed, batched: stage)
   }
 
   outcome
@@ -1004,5 +1008,16 @@ test "a queue is only as large as it has to be, though that takes more steps" wi
 
         """,
     }
+  })
+}
+
+test "where routes bypass one another, the plan wastes nothing" (seed: u64) with scenarios {
+  var rng = random.new(seed)
+  (edges, runs) = bypasses(edit rng)
+  with_tool(() => {
+    printed = model.read_output(run_command("", input: model.input_for(edges)).stdout, runs.size)
+    model.expect_sound(edges, printed)
+    model.expect_no_spare_room(edges, printed)
+    _ = check_together(edges, runs.size, edges[rng.below(edges.size)].to)
   })
 }

@@ -151,13 +151,13 @@ pub fn short_of_batch(edges: [Edge], runs: [Int], stage: Int) -> (Int, Int)? {
   none
 }
 
-// The same queues, if one run of the stage did the work of `times` runs. It has no queue of its
-// own.
+// The same queues, if one run of the stage did the work of `times` runs. Its own queue still
+// only needs enough for one.
 pub fn with_batch(edges: [Edge], stage: Int, times: Int) -> List<Edge> {
   edges.map(e => Edge {
     ..e,
-    makes: if e.from == stage { e.makes * times } else { e.makes },
-    takes: if e.to == stage { e.takes * times } else { e.takes },
+    makes: if e.from == stage and e.to != stage { e.makes * times } else { e.makes },
+    takes: if e.to == stage and e.from != stage { e.takes * times } else { e.takes },
   })
 }
 
@@ -200,6 +200,22 @@ pub fn expect_sound(edges: [Edge], printed: Printed) {
   expect held == starts
   expect peaks == printed.sizes
   for stage, runs in printed.runs { expect printed.order.count(ran => ran == stage) == runs }
+}
+
+// No order fits one queue in less than its size while the others keep theirs. If a stage is
+// batched, only the orders that have its batch count.
+pub fn expect_no_spare_room(edges: [Edge], printed: Printed, batched: Int? = none) {
+  var queues = copy edges, runs = copy printed.runs
+  if batched is some(stage) {
+    queues = with_batch(edges, stage, runs[stage])
+    runs[stage] = 1
+  }
+
+  for index, size in printed.sizes {
+    var sizes = copy printed.sizes
+    sizes[index] = size - 1
+    expect not can_finish(queues, runs, sizes)
+  }
 }
 
 // The positions of the queues that a report quotes, in its order.

@@ -63,3 +63,14 @@ pub fn uneven_tangle(edit rng: random.Rng, stages: Int) -> (List<Edge>, List<Int
 
   (edges, runs)
 }
+
+// Returns a pipeline with no loop and many routes between its stages, so that queues have to grow.
+pub fn bypasses(edit rng: random.Rng) -> (List<Edge>, List<Int>) {
+  runs = List.filled_by(3 + rng.below(5), _ => [1, 2, 3, 12, 20, 60][rng.below(6)])
+  edges = List.filled_by(runs.size + rng.below(2 * runs.size), _ => {
+    from = rng.below(runs.size - 1)
+    matching_edge(edit rng, runs, from, from + 1 + rng.below(runs.size - 1 - from))
+  })
+
+  (edges, runs)
+}
