@@ -18,6 +18,8 @@
 12. `--fill` changes no byte of the input but the open starts' words.
 13. `--together` never changes how often a stage runs, or a chosen start.
 14. With `--together`, all of that stage's runs are one line of the schedule, if any schedule has them in a row. If none does, the command says so.
+15. Within the limit that README.md gives, no order of runs fits one queue in less than its printed size while the others keep theirs. Where the batch is possible, only orders that have it count.
+16. No size is larger than in the scheduler's first try, which is what's printed past that limit.
 
 ## Other rules
 - A line ends with LF or CR LF. Another kind of line break within it, such as a CR alone or U+2028, is refused even in a comment, where it could hide a queue.
@@ -25,7 +27,7 @@
 - A rate is from 1 to 2^63 - 1, and starting items are from 0 to 2^63 - 1. Input with no queues is refused.
 - An open start is one word: `LOW..HIGH`, `LOW..` or `auto`, in lower case. LOW and HIGH are written like any starting items, and LOW may equal HIGH but not exceed it.
 - A run takes its inputs and then adds its outputs, and runs don't overlap.
-- Sizes are safe, but needn't be the least. Small queues are preferred to a short schedule, also around a stage that's run together.
+- The sizes' total needn't be the least. They're lowered in line order, so earlier lines are spared first. Small queues are preferred to a short schedule, also around a stage that's run together.
 - A stage may feed itself, and two stages may share several queues, which are told apart by their lines.
 - Parts of a pipeline that no queue connects are balanced separately, and share one schedule.
 - Only one fault is reported. A mistake in the input comes first, then a name after `--together` that the input doesn't have, then mismatched rates, then too many runs, and then a stalled loop.

@@ -9,8 +9,8 @@ import ./printout { Page, Plan, line_of, lines_of, order_of }
 import ./progress { Progress }
 import ./rates { Mismatch }
 import ./ratio { Ratio }
-import ./room { Room }
 import ./schedule { Scheduler, Step }
+import ./sizing
 import ./stall { Stall }
 import ./verdict { Runnable }
 
@@ -63,7 +63,7 @@ fn write_plan(take runnable: Runnable, together: Stage?) {
   runs_table = runs(balanced)
   io.write_stdout("{runs_table}\nSchedule\n")
 
-  var scheduler = Scheduler(balanced, Room.least(balanced, together)), unwritten = ""
+  var scheduler = Scheduler(balanced, sizing.room_for(balanced, together)), unwritten = ""
   spec var steps = List<Step>()
   loop {
     invariant scheduler.progress.balanced == solution

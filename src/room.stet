@@ -7,8 +7,9 @@ import ./progress { Progress }
 pub data Wait { stage: Stage, queue: Size }
 
 pub data Room {
-  sizes: List<i128>,  // for each queue
-  together: Stage?,   // the stage that needs input and room for all its runs at once
+  sizes: List<i128>,           // for each queue
+  together: Stage?,            // the stage that needs input and room for all its runs at once
+  only_growing: Size? = none,  // if given, no other queue may get more room
 }
 
 // Gives each queue the least room that any schedule could need.

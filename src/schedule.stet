@@ -198,10 +198,11 @@ fn Policy.break_circle(edit self, progress: Progress, first: Size) {
 }
 
 // Returns the room to add for `wait`'s stage to run until `waiter`, which waits for that stage, is
-// satisfied. Returns none if the wait is for input.
+// satisfied. Returns none if the wait is for input, or its queue may not grow.
 fn Policy.growth(self, progress: Progress, wait: Wait, waiter: Wait) -> i128? {
   full = queue_of(progress, wait)
   if wait.stage == full.consumer { return none }
+  if @room.only_growing is some(only) and only != wait.queue { return none }
 
   rate = portion(queue_of(progress, waiter), wait.stage, progress.balanced, @room.together)
   runs = (@room.shortage(progress, waiter) + rate - 1) / rate

@@ -1,0 +1,63 @@
+// Works out the queues' sizes before the schedule is printed.
+//
+// The scheduler grows whichever queue is cheapest at the moment, and a later growth can make that
+// needless. So its schedule is only a first try, whose sizes are then lowered one by one.
+import ./balance { Balanced }
+import ./pipeline { Stage }
+import ./room { Room }
+import ./schedule { Scheduler }
+
+// README.md gives this limit. A step may visit every queue, so a large pipeline gets fewer.
+fn step_limit(queues: Int) -> Int { 50_000_000 / max(queues, 50) }
+
+// Returns the room to start the schedule with. The pipeline has to have one, with any batch.
+pub fn room_for(balanced: Balanced, together: Stage?) -> Room {
+  claim result.together == together
+
+  least = Room.least(balanced, together)
+  sizes = better_sizes(balanced, least, step_limit(least.sizes.size)) else return least
+  Room { sizes, together }
+}
+
+// Returns none if the first try should stand, since it's already good or the limit was reached.
+fn better_sizes(balanced: Balanced, least: Room, limit: Int) -> List<i128>? {
+  var budget = limit
+  first = try rehearse(balanced, least, edit budget)
+  var room = Room { ..least, sizes: first.peaks }
+
+  // A queue that grows alone only does so when no order could go on, so it ends at its least.
+  // Lowering the later ones can't let it go lower still.
+  for index, size in least.sizes {
+    if room.sizes[index] == size { continue }
+
+    var trial = Room { ..room, only_growing: index }
+    trial.sizes[index] = size
+    room.sizes[index] = (try rehearse(balanced, trial, edit budget)).peaks[index]
+  }
+
+  if room.sizes == first.peaks { return none }
+
+  // A smaller queue could turn a few steps into trillions, so the steps that it adds count too.
+  better = try rehearse(balanced, room, edit budget)
+  if better.steps - first.steps > budget { none } else { room.sizes }
+}
+
+data Rehearsal { peaks: List<i128>, steps: i128 }
+
+// Goes through a schedule without printing it. Returns none if it takes more steps than the budget,
+// of which skipped steps take nothing.
+fn rehearse(balanced: Balanced, room: Room, edit budget: Int) -> Rehearsal? {
+  if budget < balanced.runs.size { return none }
+
+  var scheduler = Scheduler(balanced, room)
+  loop {
+    next = scheduler.next() catch _ { panic("a pipeline stalled with room that it fits in") }
+    if next is none { break }
+    if budget == 0 { return none }
+
+    budget -= 1
+    scheduler.skip_laps()
+  }
+
+  Rehearsal { peaks: scheduler.progress.peaks, steps: scheduler.steps() }
+}

@@ -1,0 +1,51 @@
+import random
+import ./balance
+import ./model
+import ./parse
+import ./samples
+
+fn solved(text: Str) -> Balanced { balance.solve(parse.draft_from(text).highest) }
+
+// The steps and the sizes of the schedule that starts with this room.
+fn outcome(balanced: Balanced, room: Room) -> Rehearsal {
+  var budget = 100_000
+  rehearse(balanced, room, edit budget) else panic("it's short, or it repeats")
+}
+
+test "no size is larger than in the first try" (seed: u64) {
+  var rng = random.new(seed)
+  balanced = solved(model.input_for(samples.bypasses(edit rng).0))
+  batches: [Stage?; 2] = [none, Size(rng.below(balanced.runs.size))]
+  for together in batches {
+    first = outcome(balanced, Room.least(balanced, together))
+    for index, size in outcome(balanced, room_for(balanced, together)).peaks {
+      expect size <= first.peaks[index]
+    }
+  }
+}
+
+// Line 4 only needs one place, if `left`, `right` and `log` take turns `n` times.
+fn bypassed_batch(n: Int) -> (Balanced, Room) {
+  balanced = solved("""
+    left 1 -> 1 detect
+    right 2 -> 2 log
+    imu {3 * n} -> 3 log
+    left 1 -> 1 log
+    right 1 -> 1 detect
+    imu {n} -> 1 detect start {n + 1}
+    """)
+
+  (balanced, Room.least(balanced, Size(1)))
+}
+
+test "the first try stands once the limit is reached" {
+  (balanced, least) = bypassed_batch(3)
+  expect better_sizes(balanced, least, 100) == [3, 2, 9, 1, 3, 7]
+  expect better_sizes(balanced, least, each(0..25)) is none
+}
+
+test "steps that repeat are free, unless a smaller size adds them to the schedule" {
+  (balanced, least) = bypassed_batch(1_000_000_000)
+  expect better_sizes(balanced, least, 1_000_000) is none
+  expect better_sizes(balanced, least, 1_000_001_000) is some(sizes) and sizes[3] == 1
+}
