@@ -1021,3 +1021,30 @@ test "where routes bypass one another, the plan wastes nothing" (seed: u64) with
     _ = check_together(edges, runs.size, edges[rng.below(edges.size)].to)
   })
 }
+
+test "a schedule isn't drawn out where the sizes let its lines run on" with scenarios {
+  input = "cam 1 -> 1 blend\ncam 1 -> 8294400 stats\nstats 8294400 -> 1 blend start 4147200\n"
+  with_tool(() => {
+    expect run_command("", input: input) == CommandResult {
+      stdout: """
+        Stage     Runs
+        cam    8294400
+        blend  8294400
+        stats        1
+
+        Schedule
+          cam x4147200
+          blend x4147200
+          cam x4147200
+          stats
+          blend x4147200
+
+        Queue           Line    Start     Size
+        cam -> blend       1        0  4147200
+        cam -> stats       2        0  8294400
+        stats -> blend     3  4147200  8294400
+
+        """,
+    }
+  })
+}
