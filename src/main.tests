@@ -170,6 +170,7 @@ fn check_with_model(edges: [Edge], stages: Int, most: Int) -> CommandResult {
     expect printed.runs == runs
     model.expect_sound(edges, printed)
     model.expect_no_spare_room(edges, printed)
+    model.expect_full_lines(edges, printed)
   } else {
     expect outcome.exit_code == 4 and outcome.stdout == ""
     expect not model.can_finish(blamed(edges, outcome.stderr), runs)
@@ -252,6 +253,7 @@ test "a tangle of 20 stages gets its whole schedule, if it has one" (seed: u64) 
       printed = model.read_output(outcome.stdout, runs.size)
       model.expect_sound(edges, printed)
       model.expect_no_spare_room(edges, printed)
+      model.expect_full_lines(edges, printed)
     } else {
       expect outcome.exit_code == 4 and outcome.stdout == ""
       expect not model.can_finish(blamed(edges, outcome.stderr), runs)
@@ -809,6 +811,7 @@ fn check_together(edges: [Edge], stages: Int, stage: Int) -> CommandResult {
     expect printed.runs == runs
     model.expect_sound(edges, printed)
     model.expect_no_spare_room(edges, printed, batched: stage)
+    model.expect_full_lines(edges, printed)
   }
 
   outcome
@@ -1018,6 +1021,7 @@ test "where routes bypass one another, the plan wastes nothing" (seed: u64) with
     printed = model.read_output(run_command("", input: model.input_for(edges)).stdout, runs.size)
     model.expect_sound(edges, printed)
     model.expect_no_spare_room(edges, printed)
+    model.expect_full_lines(edges, printed)
     _ = check_together(edges, runs.size, edges[rng.below(edges.size)].to)
   })
 }

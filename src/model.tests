@@ -176,6 +176,7 @@ pub fn read_output(output: Str, stages: Int) -> Printed {
   for row in rows(sections[0]) { printed.runs[number(row[0][1..])] = number(row[1]) }
   for row in rows(sections[1]) {
     times = if row.size == 1 { 1 } else { number(row[1][1..]) }
+    expect printed.order.last() != number(row[0][1..])  // or the line before stopped short
     expect times <= 1000  // With damaged input, listing each run could take gigabytes.
     printed.order.grow_by(times, number(row[0][1..]))
   }
@@ -215,6 +216,18 @@ pub fn expect_no_spare_room(edges: [Edge], printed: Printed, batched: Int? = non
     var sizes = copy printed.sizes
     sizes[index] = size - 1
     expect not can_finish(queues, runs, sizes)
+  }
+}
+
+// Wherever a line ends, its stage has had its runs, lacks input or would overfill a size.
+pub fn expect_full_lines(edges: [Edge], printed: Printed) {
+  var held = edges.map(e => e.start), left = copy printed.runs
+  for at, stage in printed.order {
+    held = after_run(edges, held, stage) else panic("s{stage} ran without enough input")
+    left[stage] -= 1
+    if left[stage] > 0 and printed.order[at + 1] != stage {
+      expect not (after_run(edges, held, stage) is some(next) and fit(next, printed.sizes))
+    }
   }
 }
 
