@@ -19,7 +19,8 @@
 13. `--together` never changes how often a stage runs, or a chosen start.
 14. With `--together`, all of that stage's runs are one line of the schedule, if any schedule has them in a row. If none does, the command says so.
 15. Within the limit that README.md gives, no order of runs fits one queue in less than its printed size while the others keep theirs. Where the batch is possible, only orders that have it count.
-16. No size is larger than in the scheduler's first try, which is what's printed past that limit.
+16. Within that limit, each line of the schedule runs its stage as often as its input, its remaining runs and the printed sizes allow.
+17. No size is larger than in the scheduler's first try, which is what's printed past that limit.
 
 ## Other rules
 - A line ends with LF or CR LF. Another kind of line break within it, such as a CR alone or U+2028, is refused even in a comment, where it could hide a queue.

@@ -30,6 +30,12 @@ pub fn Room.shortage(self, progress: Progress, wait: Wait) -> i128 {
   if wait.stage == queue.consumer { items - held } else { held + items - @sizes[wait.queue] }
 }
 
+pub fn Room.lets_run(self, progress: Progress, stage: Stage) -> Bool {
+  queues = progress.balanced.pipeline.queues_at[stage]
+  progress.runs_left(stage) > 0
+    and queues.all(queue => @shortage(progress, Wait { stage, queue }) <= 0)
+}
+
 // Returns how many of the runs that the stage has left would fit.
 pub fn Room.fitting_runs(self, progress: Progress, stage: Stage) -> Int {
   var times = progress.runs_left(stage)

@@ -1,7 +1,9 @@
 // Works out the queues' sizes before the schedule is printed.
 //
 // The scheduler grows whichever queue is cheapest at the moment, and a later growth can make that
-// needless. So its schedule is only a first try, whose sizes are then lowered one by one.
+// needless. It also cuts its steps to the room that there is so far. So its schedule is only a
+// first try. The sizes are then lowered one by one, and the schedule that's printed has them from
+// the start.
 import ./balance { Balanced }
 import ./pipeline { Stage }
 import ./room { Room }
@@ -23,6 +25,8 @@ pub fn room_for(balanced: Balanced, together: Stage?) -> Room {
 fn better_sizes(balanced: Balanced, least: Room, limit: Int) -> List<i128>? {
   var budget = limit
   first = try rehearse(balanced, least, edit budget)
+  if first.peaks == least.sizes { return none }
+
   var room = Room { ..least, sizes: first.peaks }
 
   // A queue that grows alone only does so when no order could go on, so it ends at its least.
@@ -35,29 +39,42 @@ fn better_sizes(balanced: Balanced, least: Room, limit: Int) -> List<i128>? {
     room.sizes[index] = (try rehearse(balanced, trial, edit budget)).peaks[index]
   }
 
-  if room.sizes == first.peaks { return none }
+  if room.sizes == first.peaks {
+    again = try rehearse(balanced, least, edit budget, printed: room)
+    if not again.stops_short { return none }
+  }
 
   // A smaller queue could turn a few steps into trillions, so the steps that it adds count too.
   better = try rehearse(balanced, room, edit budget)
   if better.steps - first.steps > budget { none } else { room.sizes }
 }
 
-data Rehearsal { peaks: List<i128>, steps: i128 }
+data Rehearsal {
+  peaks: List<i128>,
+  steps: i128,
+  stops_short: Bool,  // whether some step could have gone on, within the sizes to be printed
+}
 
 // Goes through a schedule without printing it. Returns none if it takes more steps than the budget,
 // of which skipped steps take nothing.
-fn rehearse(balanced: Balanced, room: Room, edit budget: Int) -> Rehearsal? {
+fn rehearse(balanced: Balanced, room: Room, edit budget: Int, printed: Room? = none) -> Rehearsal? {
   if budget < balanced.runs.size { return none }
 
-  var scheduler = Scheduler(balanced, room)
+  var scheduler = Scheduler(balanced, room), stops_short = false
   loop {
     next = scheduler.next() catch _ { panic("a pipeline stalled with room that it fits in") }
-    if next is none { break }
+    step = next else break
     if budget == 0 { return none }
 
     budget -= 1
+
+    // A lap that's skipped has no more input and no more room than the one that it repeats.
+    if printed is some(sizes) and sizes.lets_run(scheduler.progress, step.stage) {
+      stops_short = true
+    }
+
     scheduler.skip_laps()
   }
 
-  Rehearsal { peaks: scheduler.progress.peaks, steps: scheduler.steps() }
+  Rehearsal { peaks: scheduler.progress.peaks, steps: scheduler.steps(), stops_short }
 }

@@ -49,3 +49,16 @@ test "steps that repeat are free, unless a smaller size adds them to the schedul
   expect better_sizes(balanced, least, 1_000_000) is none
   expect better_sizes(balanced, least, 1_000_001_000) is some(sizes) and sizes[3] == 1
 }
+
+test "a first try that wastes nothing stands, though a queue grew in it" {
+  balanced = solved("a 1 -> 4 b\nb 4 -> 1 c\na 1 -> 1 c")
+  least = Room.least(balanced, none)
+  expect outcome(balanced, least).peaks != least.sizes and room_for(balanced, none) == least
+}
+
+test "a trillion steps that repeat are within the limit" {
+  n = 1_000_000_000_000
+  balanced = solved("cam 1 -> 1 blend\ncam 1 -> {2 * n} stats\nstats {2 * n} -> 1 blend start {n}")
+  expect outcome(balanced, room_for(balanced, none))
+    == Rehearsal { peaks: [n, 2 * n, 2 * n], steps: 5, stops_short: false }
+}
