@@ -1052,3 +1052,27 @@ test "a schedule isn't drawn out where the sizes let its lines run on" with scen
     }
   })
 }
+
+const raise_advice = "--together never raises an open start. To get more items, raise its LOW.\n"
+
+test "the batch's warning only says to raise a LOW where that can help" with scenarios {
+  (to_fusion, back, helps) = each(
+    ("auto", "1", false),
+    ("100..", "1", false),
+    ("0", "auto", true),
+    ("0", "0..2", false),
+    ("0", "0..3", true),
+  )
+
+  input = "detect 1 -> 1 track\ntrack 1 -> 3 fusion start {to_fusion}\n"
+    + "track 1 -> 1 detect start {back}\n"
+
+  with_tool(() => {
+    outcome = run_command("--together detect", input: input)
+    expect outcome.exit_code == 0 and outcome.stdout == run_command("", input: input).stdout
+    expect outcome.stderr.ends_with(
+      "the batch needs 3, and the queue can gather 1 before detect runs\n"
+        + if helps { raise_advice } else { "" }
+    )
+  })
+}
