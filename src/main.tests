@@ -1076,3 +1076,32 @@ test "the batch's warning only says to raise a LOW where that can help" with sce
     )
   })
 }
+
+test "the advice to raise a LOW comes just when some numbers allow the batch" (seed: u64)
+    with scenarios {
+  var rng = random.new(seed), edges = List<Edge>()
+  ring = 2 + rng.below(2)
+  runs = List.filled_by(ring, _ => 2 + rng.below(3)) + [1]
+  for from in 0..ring {
+    edges.push(matching_edge(edit rng, runs, from, (from + 1) % ring))
+  }
+
+  // One queue leaves the ring, and another may close a second loop.
+  edges.push(matching_edge(edit rng, runs, 0, ring))
+  edges.push(matching_edge(edit rng, runs, rng.below(runs.size), rng.below(ring)))
+  for _ in 0..2 {
+    index = rng.below(edges.size)
+    edges[index] = opened(edit rng, edges[index])
+  }
+
+  chosen = model.first_choice(edges, runs) else return
+  with_tool(() => {
+    for stage in 0..ring {
+      outcome = run_command("--together s{stage}", input: model.input_for(edges))
+      is_warned = model.short_of_batch(chosen, runs, stage) is not none
+      expect outcome.exit_code == 0 and outcome.stderr.is_empty() != is_warned
+      expect outcome.stderr.ends_with(raise_advice)
+        == (is_warned and model.some_choice_batches(edges, runs, stage))
+    }
+  })
+}

@@ -151,6 +151,22 @@ pub fn short_of_batch(edges: [Edge], runs: [Int], stage: Int) -> (Int, Int)? {
   none
 }
 
+// Tries every combination of numbers for the open starts, and returns whether any allows the batch.
+pub fn some_choice_batches(edges: [Edge], runs: [Int], stage: Int) -> Bool {
+  index = edges.find_where(e => e.open is not none)
+    else return can_finish(edges, runs) and short_of_batch(edges, runs, stage) is none
+
+  e = edges[index]
+  low = e.open?.low else panic("it's open")
+  for start in reverse low..=min(e.start, low + e.takes * runs[e.to]) {
+    var tried = copy edges
+    tried[index] = Edge { ..e, start, open: none }
+    if some_choice_batches(tried, runs, stage) { return true }
+  }
+
+  false
+}
+
 // The same queues, if one run of the stage did the work of `times` runs. Its own queue still
 // only needs enough for one.
 pub fn with_batch(edges: [Edge], stage: Int, times: Int) -> List<Edge> {
