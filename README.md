@@ -74,7 +74,7 @@ STAGE is a name from the input, and case matters. Any other name is refused with
       line 3: track 1 -> 1 detect start 1
         the batch needs 3, and the queue can gather 1 before detect runs
 
-To get the batch, give the loop more starting items. `start auto` only gets enough for some schedule, so here you'd write `start 3` or `start 3..`.
+To get the batch, give the loop more starting items. `start auto` only gets enough for some schedule, so here you'd write `start 3` or `start 3..`. The warning ends with advice to raise a LOW exactly when some numbers within the open starts' ranges would allow the batch. It may take more than one line's, and not the line that's quoted.
 
 ## Faults
 A fault goes to standard error, and nothing goes to standard output.

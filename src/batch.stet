@@ -5,6 +5,7 @@
 part proofs/batch
 
 import ./balance { Balanced }
+import ./draft { Draft }
 import ./meaning {
   Order, RunCounts, can_run_together, is_schedule, is_solution, is_together, level, never_starves,
 }
@@ -34,6 +35,16 @@ pub fn shortfall(balanced: Balanced, stage: Stage) -> Shortfall? {
   }
 
   none
+}
+
+// Returns whether some numbers within the ranges allow a batch that the chosen ones don't. More
+// items never prevent one, so the highest numbers decide.
+pub fn open_starts_could_help(draft: Draft, chosen: Balanced, stage: Stage) -> Bool {
+  if draft.open_starts.is_empty() { return false }
+
+  var highest = copy chosen
+  for index, queue in draft.highest.queues { highest.set_start(index, queue.start) }
+  shortfall(highest, stage) is none
 }
 
 // Returns the most runs that the stages on its loops can make while `idle` makes none. Those that

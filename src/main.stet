@@ -63,7 +63,8 @@ fn read_input(file: cli.FileOrDash?) -> List<u8> { io.reader_or_stdin(file?.path
 // and has to get one, so this only warns.
 fn check_batch(draft: Draft, runnable: Runnable, stage: Stage) -> Stage? {
   found = batch.shortfall(runnable.balanced, stage) else return stage
-  io.print_error("balance: {report.no_batch(draft, found)}")
+  can_raise = batch.open_starts_could_help(draft, runnable.balanced, stage)
+  io.print_error("balance: {report.no_batch(draft, found, can_raise)}")
   none
 }
 

@@ -184,7 +184,7 @@ pub fn stalled_loop(draft: Draft, found: Stall) -> Text {
 
 pub fn unknown_stage(name: Str) -> Text { "--together: the pipeline has no stage named \"{name}\"" }
 
-pub fn no_batch(draft: Draft, found: Shortfall) -> Text {
+pub fn no_batch(draft: Draft, found: Shortfall, can_raise: Bool) -> Text {
   stage = draft.highest.names[found.queue.consumer]
   text = """
     warning: {stage} can't make all its runs in a row, so this is the usual schedule
@@ -193,7 +193,7 @@ pub fn no_batch(draft: Draft, found: Shortfall) -> Text {
         the batch needs {found.needed}, and the queue can gather {found.gathered} before {stage} runs
     """
 
-  if draft.open_starts.is_empty() { return text }
+  if not can_raise { return text }
   "{text}\n--together never raises an open start. To get more items, raise its LOW."
 }
 
