@@ -104,3 +104,51 @@ expect_same "$(tail -n 1 err)" '    the batch needs 2, and the queue can gather 
 # Small queues before a batch can make the schedule endless, and it still starts to print at once.
 printf 'a 1 -> 1 b\nb 1 -> 1 c\nc 1 -> 1000000000000 d\n' > in
 expect_same "$("$PROGRAM" --together c in | head -n 11 | tail -n 4 | tr -d '\n')" '  a  b  a  b'
+
+# A 4K camera's open starts come after 25 million steps, and no time goes into choosing them.
+cat > in <<'END'
+camera 8294400 -> 1 denoise
+denoise 1 -> 1 gain start auto
+gain 1 -> 1 filter start auto
+filter 1 -> 1 denoise start auto
+filter 1 -> 8294400 stats start auto
+stats 1 -> 1 exposure start auto
+exposure 8294400 -> 1 gain start auto
+exposure 1 -> 1 camera start auto
+END
+expect_same "$(timeout 60 "$PROGRAM" in | tail -n 7 | awk '{ printf "%s ", $NF }')" '0 0 1 0 0 8294400 1 '
+
+# Prints 100 small loops, each closed by the start $1, in slow loops that are closed by $2.
+fast_loops() {
+  awk -v fast="$1" -v slow="$2" 'BEGIN {
+    for (i = 0; i < 100; i++) {
+      for (j = 0; j < 8; j++) print "f" i "." j, "1 -> 1 f" i "." (j + 1)
+      print "f" i ".8 1 -> 1 f" i ".0 start", fast
+      print "f" i ".3 1 -> 1000000000 c" i
+      print "c" i, "1000000000 -> 1 f" i ".0 start", slow
+      print "c" i, "1 -> 1 c" (i + 1) % 100, "start 1"
+    }
+  }'
+}
+
+fast_loops auto auto > in
+timeout 60 "$PROGRAM" --fill in > out
+fast_loops 1 1000000000 | cmp - out
+
+# Thirty loops, each twice as fast as the next, have no lap worth skipping. A stall is still reported.
+awk 'BEGIN {
+  for (i = 0; i < 30; i++) print "s" i, "1 -> 2 s" (i + 1) "\ns" (i + 1), "2 -> 1 s" i, "start 2"
+  print "s0 1 -> 1073741824 z\nz 1073741824 -> 1 s0 start 1073741823"
+}' > in
+timeout 60 "$PROGRAM" in 2> err || true
+expect_same "$(grep 'get past' err)" \
+  "    s0 can't get past run 1073741823: it needs 1, and the queue holds 0"
+
+# With 20 queues and nearly 10,000 runs, each of 15 bypasses is still lowered to one place.
+{
+  printf 'left 1 -> 1 detect\nright 2 -> 2 log\nimu 7497 -> 3 log\n'
+  printf 'left 1 -> 1 log\n%.0s' $(seq 15)
+  printf 'right 1 -> 1 detect\nimu 2499 -> 1 detect start 2500\n'
+} > in
+"$PROGRAM" --together detect in > out
+expect_same "$(grep -c '^left -> log .* 1$' out)" 15
