@@ -20,7 +20,7 @@
 14. With `--together`, all of that stage's runs are one line of the schedule, if any schedule has them in a row. If none does, the command says so.
 15. Within the limit that README.md gives, no order of runs fits one queue in less than its printed size while the others keep theirs. Where the batch is possible, only orders that have it count.
 16. Within that limit, each line of the schedule runs its stage as often as its input, its remaining runs and the printed sizes allow.
-17. No size is larger than in the scheduler's first try, which is what's printed past that limit.
+17. No size is larger than in the first schedule that's rehearsed. That one is printed if it already keeps rules 15 and 16, or if the limit is reached.
 
 ## Other rules
 - A line ends with LF or CR LF. Another kind of line break within it, such as a CR alone or U+2028, is refused even in a comment, where it could hide a queue.
@@ -34,7 +34,7 @@
 - Only one fault is reported. A mistake in the input comes first, then a name after `--together` that the input doesn't have, then mismatched rates, then too many runs, and then a stalled loop.
 - Faults are judged with every open start at its highest. A report quotes an open start as it was written, and a stalled loop that has none gets a last line that suggests `start auto`, even if other lines have open starts.
 - A batch lies within one pass of the schedule. Runs at its end and at its start don't count as being in a row.
-- The warning about a batch that a loop rules out comes before the output. It quotes the first of the stage's input queues that can't gather enough, and `--fill` never gives it.
+- The warning about a batch that a loop rules out comes before the output, which is the usual schedule, with exit 0. It quotes the first of the stage's input queues that can't gather enough, and `--fill` never gives it.
 - Stages are listed in the order that they're first named, and queues in the order of their lines. The same input always gives the same output.
-- There's no limit on a pipeline's size, on the steps that are tried or on a schedule's length. Only runs of one stage in a row are folded into a line. A schedule is printed as it's found, in memory that doesn't grow with it.
+- There's no limit on a pipeline's size, on the steps that are tried in checking its loops or on a schedule's length. Only runs of one stage in a row are folded into a line. A schedule is printed as it's found, in memory that doesn't grow with it.
 - Before anything is printed, even by `--fill`, the loops are checked. A small loop that goes round many times for each turn of a slower one doesn't delay that, but a loop whose own shortest schedule has billions of steps delays it by minutes or more. That doesn't hold up the report of a stall that's reached in a few rounds, in each of which every stage runs as far as it can.

@@ -26,6 +26,13 @@ Write a line for each queue: `PRODUCER ADDS -> TAKES CONSUMER`, and then `start 
 
 Run the schedule from top to bottom, and repeat it. `x4` means four runs in a row. A queue's size is the most that it ever holds. examples/shuttle.txt is a larger pipeline.
 
+## How small the sizes are, and how long the lines
+No order of runs fits one queue in less than its printed size while the others keep theirs. With a batch (see `--together`), only orders that have it count. The total needn't be the least, since a smaller queue in one place can need a larger one in another. Each line runs its stage as often as its input, its remaining runs and the printed sizes allow.
+
+To get there, the command rehearses a first schedule, and then another for each queue that might be smaller. **The limit is 1,000,000 steps in all,** where a step is one line of a schedule. With more than 50 queues, it's 50,000,000 divided by their number. Steps that only repeat earlier ones are mostly skipped, and don't count, but any that the better schedule adds to the first do. That covers every pipeline of up to 20 queues and 10,000 runs in all, and many with billions.
+
+Past the limit, the first schedule is printed. It's just as safe, but a size may be larger than it needs to be, and a line may stop short.
+
 ## Having the starting items worked out
 Mark each queue that may hold starting items with an *open start*, which is one word in place of the number:
 
@@ -74,7 +81,7 @@ STAGE is a name from the input, and case matters. Any other name is refused with
       line 3: track 1 -> 1 detect start 1
         the batch needs 3, and the queue can gather 1 before detect runs
 
-To get the batch, give the loop more starting items. `start auto` only gets enough for some schedule, so here you'd write `start 3` or `start 3..`. The warning ends with advice to raise a LOW exactly when some numbers within the open starts' ranges would allow the batch. It may take more than one line's, and not the line that's quoted.
+To get the batch, give the loop more starting items. `start auto` only gets enough for some schedule, so here you'd write `start 3` or `start 3..`. The warning ends with advice to raise a LOW exactly when some numbers within the open starts' ranges would allow the batch. The LOW to raise needn't be on the quoted line, and there may be several.
 
 ## Faults
 A fault goes to standard error, and nothing goes to standard output.
@@ -109,9 +116,9 @@ An open start never mends mismatched rates or too many runs. A report quotes it 
 | 141 | The reader of the output left early, as `head` does. Nothing is reported. |
 
 ## What's slow
-There's no limit on a pipeline's size, on a schedule's length or on the steps that are tried. Large numbers alone cost little: `a 1 -> 1000000000000 b` with an `auto` queue back is answered at once, and so are 1,000 stages in 100 small loops that each have an open start, and a batch of 10^12 runs in the middle of a three-stage chain. These shapes are slow:
-- **A long schedule** is printed in full, as it's found. The runs come first, so you can see that and stop it.
-- **Loops whose own schedule is long** are played through before anything is printed, even by `--fill`, at about ten million steps a second. `a 1000000000039 -> 1000000000061 b` with a barely stocked queue back takes hours. So does a loop that passes one item round a trillion times, for each run of another loop that it shares a stage with. An open start on such a loop can multiply the wait by 10 or more, since each number that's tried plays it again.
+There's no limit on a pipeline's size, on a schedule's length or on the steps that are tried in checking its loops. Large numbers alone cost little: `a 1 -> 1000000000000 b` with an `auto` queue back is answered at once, and so are 1,000 stages in 100 small loops that each have an open start, and a batch of 10^12 runs in the middle of a three-stage chain. So is a small loop that goes round a billion times for each turn of a slower one, with or without open starts, though a stall there can take two or three seconds to report. These shapes are slow:
+- **A long schedule** is printed in full, as it's found. The runs come first, so you can see that and stop it. The steps begin within about a second.
+- **Loops whose own schedule is long** are played through before anything is printed, even by `--fill`, at about ten million steps a second. `a 1000000000039 -> 1000000000061 b` with a barely stocked queue back takes hours. So can a tangle with too many loops to try one by one, if its steps don't repeat either. An open start on such a loop can multiply the wait by 10 or more, since each number that's tried plays it again.
 - **Many open starts on loops that share queues** cost their number times the size of those loops. A ring of 1,000 queues that are all `auto` takes half a second, and one of 10,000 takes a minute.
 - **Rates that keep multiplying** cost the square of the chain's length. 20,000 queues take 0.5 GB at `1000 -> 1001`, and 3 GB at the largest rates, before exit 5.
 - **A long chain where each stage has a bypass that has to grow** costs the square too. 100,000 stages take 40 s.
@@ -131,7 +138,7 @@ Without `--fill`, it has printed the runs, the steps, the sizes and any chosen s
 - The numbers of runs balance every queue. Each is at least 1, and no solution runs any stage less often.
 - Following the printed steps runs each stage that often, and leaves every queue with exactly what it started with *(checked)*.
 - No stage runs without enough input.
-- No queue holds more than its printed size, after any single run, and each one does reach its size. That the sizes are small is only tested.
+- No queue holds more than its printed size, after any single run, and each one does reach its size. That no size can be lowered, and that no line stops short, are only tested.
 - `--together` changes no stage's number of runs, and no chosen start.
 - With `--together`, the named stage has just one line of the schedule *(checked)*. The only exception is where no schedule has its runs in a row, and then a message is sent to standard error.
 
@@ -141,7 +148,7 @@ A fault sends a message to standard error and nothing to standard output. Its ex
 - 4: the rates balance, but there's no schedule, whatever numbers the open starts get within their ranges *(checked)*.
 - 5: the rates balance, but every solution runs some stage 2^63 times or more.
 
-Printing only begins for a pipeline that has a schedule, so no fault is reported after that. That the printing then gets to the end, with any batch, is only tested. If a write fails, nothing more goes to standard output, and the exit code is 101 or 141. It's only 141 if the reader left.
+Printing only begins for a pipeline that has a schedule *(checked)*, so no fault is reported after that. That the printing then gets to the end, with any batch, is only tested. If a write fails, nothing more goes to standard output, and the exit code is 101 or 141. It's only 141 if the reader left.
 
 The claims on `main` and `judge` state these rules, in the terms of src/meaning.stet, src/draft.stet, src/printout.stet and src/fill.stet.
 
@@ -156,22 +163,25 @@ The proofs rely on these checks. One that failed would be a bug, and would stop 
 - The two routes of a reported mismatch join up, and disagree.
 - The graph library put the loops in order from upstream to downstream.
 - The numbers chosen for the open starts give a schedule. The whole pipeline is judged again with them.
+- Steps that are skipped could really have been made.
 - Each stage of a loop that's called stalled lacks input from the one before it.
 - Each step runs a stage, a batch's step has all of its stage's runs, and the schedule ends only when every stage has had its runs.
 
-The last two could fail after printing has begun, so only use a schedule that came with exit code 0.
+The last three could fail after printing has begun, so only use a schedule that came with exit code 0.
 
 ## What's only tested
 - Reading the command line, and reading the input with no queue or range lost or changed.
 - The wording and numbers of a fault's report.
 - That open starts give the very same steps and sizes as their numbers written in.
 - That a batch which isn't warned about can always be scheduled, so that no check fails. That a warning only comes where the batch is impossible, with the right numbers, and is followed by the usual output.
+- That the warning advises raising a LOW just when some numbers in the ranges allow the batch.
 - That `--together` is refused if it's repeated or has no name.
 - That the queues named in a fault's report show that fault by themselves.
 - That the program always reaches an answer: no check fails, no sum overflows, and the choice of steps comes to an end.
 - That a stall which a few runs reach is reported promptly, even beside a loop with a very long schedule.
+- That a small, fast loop doesn't delay an answer, and that skipping steps gives the same sizes and the same stalled loop as playing them. NOTES.md has the one exception.
 - That a pipeline with both too many runs and a stalled loop exits with 5.
-- That the sizes are small. Where only one route joins any two stages, whichever way the queues point, no schedule could use a smaller one, or with `--together`, none that has the batch.
+- That within the limit, no size can be lowered by itself and no line stops short, and that no size is larger than in the first schedule. Where only one route joins any two stages, whichever way the queues point, no schedule could use a smaller one, or with `--together`, none that has the batch.
 - That a full disk or a closed pipe is noticed, and that output which is cut short is the start of the whole.
 
-The tests compare the whole command with a slow model on generated pipelines of up to 20 stages, with and without open starts and `--together`, and start schedules whose runs and rates reach 2^63 - 1. They also run it on 200,000 stages, on 10,000 loops with open starts and on a schedule of two million steps.
+The tests compare the whole command with a slow model on generated pipelines of up to 20 stages, with and without open starts and `--together`, and on loops that go round up to 10^15 times. They start schedules whose runs and rates reach 2^63 - 1. They also run it on 200,000 stages, on 10,000 loops with open starts and on a schedule of 25 million steps.
