@@ -1,7 +1,7 @@
 # Notes
 
 ## Open questions
-- **When several loops stall, must the report always name the same one as before?** It names the loop that playing step by step meets first, and nearly always finds that by skipping repeats. But with two slow loops whose turns never line up, say, telling which comes first can take hours, though a stalled loop is known at once. So after 10 to 20 million steps that can't be skipped, it reports the one that it knows. That report is just as true, and where only one loop stalls it's the same. Would you rather wait?
+- **When several loops stall, must the report always name the same one as before?** It names the loop that playing step by step meets first, and nearly always finds that by skipping repeats. But with two slow loops whose turns never line up, say, telling which comes first can take hours, though a stalled loop is known at once. So after a second or two's work (10 to 20 million steps that can't be skipped), it reports the one that it knows. That report is just as true, and where only one loop stalls it's the same. Would you rather wait?
 
 ## Rules that always hold
 1. After one full schedule, every queue holds exactly what it started with.

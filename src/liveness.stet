@@ -3,6 +3,8 @@
 // The proof builds one, a run at a time. Among the unfinished stages of the highest rank, every
 // input from outside is complete. So the one that the loops' schedule would first take further than
 // it has got has enough input to run.
+//
+// The second half shows why it's enough to rule out every jam, which is what src/rings.stet does.
 import ./balance { Balanced }
 import ./meaning { Order, RunCounts, balances, has_schedule, is_schedule, level, never_starves }
 import ./pipeline { Pipeline, Queue, Stage }
