@@ -44,7 +44,6 @@ pub proof fn gcd_divides_multiples(a: Int, b: Int, multiple: Int) {
   claim multiple % euclid(a, b) == 0
 
   gcd_divides(a, b)
-  prove multiple == b or multiple == multiple / a * (a / euclid(a, b)) * euclid(a, b)
 }
 
 proof fn coprime_by_weights(a: Int, b: Int, weights: Weights) {

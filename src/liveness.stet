@@ -121,8 +121,6 @@ proof fn follow(partial: Partial, rank: u32, guide: [Stage], at: Int) {
   claim partial.can_go_on()
   decreases guide.size - at
 
-  prove guide[..at + 1] == guide[..at] + [guide[at]]
-
   if partial.is_ahead_of(guide[..at + 1], rank) {
     follow(partial, rank, guide, at + 1)
   } else {

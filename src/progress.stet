@@ -79,8 +79,6 @@ pub fn Progress.run(edit self, stage: Stage, wanted: Int) -> Int {
   prove every index, queue in @balanced.pipeline.queues {
     reaches(queue, @order, @peaks[index])
   } by {
-    level_is_held(queue, @order, @done)
-    prove @peaks[index] == (old @peaks)[index] or @peaks[index] == level(queue, @order)
     runs_reach(queue, old @order, stage, times, @peaks[index])
   }
 
@@ -122,7 +120,6 @@ pub fn Progress.repeat(edit self, index: Size, times: Int) {
   prove every queue in @balanced.pipeline.queues { allows_laps(queue, @order, lap, times) } by {
     level_is_held(queue, @order, @done)
     level_is_held(queue, mark.order, mark.done)
-    gains_add_up(queue, mark.order, lap)
     prove gain_in(queue, lap) == @gain_since(mark, queue)
   }
 

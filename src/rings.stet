@@ -26,6 +26,7 @@ pub fn try_each(balanced: Balanced, budget: Int) -> Finding {
 
   var left = budget
   for stage in 0..balanced.runs.size {
+    // No jam holds up an earlier stage, so the search can stop wherever it reaches one.
     invariant finish_in_every_jam(balanced, stage)
 
     finding = search_upstream(balanced, stage, stage, [], edit left)
@@ -118,8 +119,6 @@ fn common_factor(balanced: Balanced, ring: [Queue]) -> divisors.Positive {
 
   var factor = divisors.Positive(balanced.runs[ring[0].producer])
   for at, queue in ring {
-    invariant every earlier in ring[..at] { balanced.runs[earlier.producer] % factor == 0 }
-
     runs = balanced.runs[queue.producer]
     prove every earlier in ring[..at + 1] {
       balanced.runs[earlier.producer] % divisors.euclid(factor, runs) == 0

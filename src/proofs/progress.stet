@@ -125,9 +125,6 @@ proof fn laps_are_safe(queue: Queue, before: [Stage], lap: [Stage], times: Int, 
     laps_are_safe(queue, before, lap, times - 1, size)
     level_after_laps(queue, order, lap, times - 1)
     earlier = order + repeated(lap, times - 1)
-    prove order + repeated(lap, times) == earlier + lap
-    gains_add_up(queue, before, lap)
-    gains_add_up(queue, earlier, lap)
     lap_is_safe(queue, before, earlier, lap, size)
   }
 }
@@ -161,10 +158,7 @@ proof fn lap_is_safe(queue: Queue, before: [Stage], earlier: [Stage], lap: [Stag
   } by {
     if at >= earlier.size {
       into = at - earlier.size
-      prove whole[..at] == earlier + lap[..into]
       run_of_lap_is_safe(queue, before, earlier, lap, size, into)
-    } else {
-      prove whole[..at] == earlier[..at]
     }
   }
 }
@@ -189,14 +183,10 @@ proof fn run_of_lap_is_safe(
   prove (before + lap)[..before.size + at] == before + made
   prove lap == made + rest
   gains_add_up(queue, before, made)
-  gains_add_up(queue, earlier, made)
   gains_add_up(queue, earlier, lap)
   gains_add_up(queue, made, rest)
-  prove if lap.count_of(queue.consumer) == 0 { gain_in(queue, rest) >= 0 }
-  prove if lap.count_of(queue.producer) == 0 { gain_in(queue, made) <= 0 }
   if at < lap.size and lap[at] == queue.consumer {
     prove rest[0] == queue.consumer and rest.count_of(queue.consumer) >= 1
-    prove (before + lap)[before.size + at] == queue.consumer
     prove if lap.count_of(queue.producer) == 0 { gain_in(queue, rest) <= -queue.consumes }
   }
 }
@@ -208,8 +198,4 @@ proof fn gains_add_up(queue: Queue, order: [Stage], more: [Stage]) {
 proof fn more_runs_reach(queue: Queue, order: [Stage], more: [Stage], size: Int) {
   require reaches(queue, order, size) or level(queue, order + more) == size
   claim reaches(queue, order + more, size)
-
-  whole = order + more
-  prove whole[..whole.size] == whole
-  prove every at in 0..=order.size { whole[..at] == order[..at] }
 }

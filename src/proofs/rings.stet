@@ -80,8 +80,6 @@ proof fn quotients_balance(queue: Queue, made: Int, taken: Int, factor: Int) {
   require factor >= 1, made >= 1, taken >= 1, made % factor == 0, taken % factor == 0
   require queue.produces * made == queue.consumes * taken
   claim queue.produces * (made / factor) == queue.consumes * (taken / factor)
-
-  prove queue.produces * (made / factor) * factor == queue.consumes * (taken / factor) * factor
 }
 
 proof fn is_stuck_before_the_start(ring: [Queue], period: [Int], done: RunCounts) {
@@ -98,7 +96,6 @@ proof fn is_stuck_before_the_start(ring: [Queue], period: [Int], done: RunCounts
   if done.runs[first] >= 0 {
     size = min(done.runs.size, period.size)
     earlier = RunCounts { runs: range_list(0, size).map(stage => done.runs[stage] - period[stage]) }
-    prove are_short(ring, earlier.runs)
     is_stuck_before_the_start(ring, period, earlier)
   }
 }
