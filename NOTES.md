@@ -1,8 +1,5 @@
 # Notes
 
-## Open questions
-- **When several loops stall, must the report always name the same one as before?** It names the loop that playing step by step meets first, and nearly always finds that by skipping repeats. But with two slow loops whose turns never line up, say, telling which comes first can take hours, though a stalled loop is known at once. So after a second or two's work (10 to 20 million steps that can't be skipped), it reports the one that it knows. That report is just as true, and where only one loop stalls it's the same. Would you rather wait?
-
 ## Rules that always hold
 1. After one full schedule, every queue holds exactly what it started with.
 2. No stage runs without enough input.
@@ -32,6 +29,7 @@
 - A stage may feed itself, and two stages may share several queues, which are told apart by their lines.
 - Parts of a pipeline that no queue connects are balanced separately, and share one schedule.
 - Only one fault is reported. A mistake in the input comes first, then a name after `--together` that the input doesn't have, then mismatched rates, then too many runs, and then a stalled loop.
+- Where several loops stall, the report names the one that's met first when no step is skipped. If telling which that is would take long, any true report will do, and nobody waits for another.
 - Faults are judged with every open start at its highest. A report quotes an open start as it was written, and a stalled loop that has none gets a last line that suggests `start auto`, even if other lines have open starts.
 - A batch lies within one pass of the schedule. Runs at its end and at its start don't count as being in a row.
 - The warning about a batch that a loop rules out comes before the output, which is the usual schedule, with exit 0. It quotes the first of the stage's input queues that can't gather enough, and `--fill` never gives it.
