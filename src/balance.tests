@@ -1,6 +1,6 @@
-import ./parse
+import ./helpers { solved }
 
-fn runs_of(text: Str) -> List<Runs> { solve(parse.draft_from(text).highest).runs }
+fn runs_of(text: Str) -> List<Runs> { solved(text).runs }
 
 expect runs_of("lidar 1 -> 4 mapper") == [4, 1]
 expect runs_of("a 6 -> 4 b\nb 10 -> 15 a") == [2, 3]

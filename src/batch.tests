@@ -1,11 +1,10 @@
-import ./balance
-import ./parse
+import ./helpers { solved }
 
 // Returns the line of the queue that falls short, what it can gather and what the batch needs.
 fn short_of(text: Str, name: Str) -> (Int, i128, i128)? {
-  pipeline = parse.draft_from(text).highest
-  stage = pipeline.names.find_where(other => other == name) else panic("{name} is a stage")
-  found = try shortfall(balance.solve(pipeline), stage)
+  balanced = solved(text)
+  stage = balanced.pipeline.names.find(name) else panic("{name} is a stage")
+  found = try shortfall(balanced, stage)
   (found.queue.line, found.gathered, found.needed)
 }
 

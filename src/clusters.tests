@@ -1,8 +1,8 @@
 import random
-import ./parse
+import ./helpers { parsed }
 
 fn lines_with(text: Str, index: Size) -> List<Int> {
-  clusters = Clusters.of(parse.draft_from(text).highest)
+  clusters = Clusters.of(parsed(text))
   cluster = clusters.of_queue[index] else return []
   clusters.members[cluster].map(member => member + 1)
 }

@@ -1,11 +1,10 @@
 import random
+import ./helpers { pick }
 import ./parse
 
 const words: List<Text> = ["auto", "0..", "07..0900", "3..3"]
 const line_starts: List<Text> = ["", " \t", "\u{c}"]
 const line_ends: List<Text> = ["", " \t", "\r", " \u{c}\r\r", "#auto", " # \u{b5}s start 0.. \r"]
-
-fn pick(edit rng: random.Rng, choices: [Text]) -> Text { choices[rng.below(choices.size)] }
 
 test "every byte but the open starts' words is kept, whatever the layout" (seed: u64) {
   var rng = random.new(seed)

@@ -1,6 +1,6 @@
-import ./parse
+import ./helpers { parsed }
 
-fn forest_of(text: Str) -> Forest { Forest.of(parse.draft_from(text).highest) }
+fn forest_of(text: Str) -> Forest { Forest.of(parsed(text)) }
 
 test "each connected part has its own root, whichever way its queues point" {
   forest = forest_of("a 1 -> 1 b\nc 1 -> 1 d\ne 1 -> 1 b\nd 1 -> 1 d")

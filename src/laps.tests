@@ -1,7 +1,6 @@
 import random
-import ./balance
+import ./helpers { solved }
 import ./model
-import ./parse
 import ./samples
 import ./schedule { Scheduler }
 
@@ -13,7 +12,7 @@ fn step(edit scheduler: Scheduler) -> Bool {
 test "a skip lands just where playing every step does" (seed: u64) {
   var rng = random.new(seed)
   (edges, _) = samples.uneven_tangle(edit rng, 2 + rng.below(5))
-  balanced = balance.solve(parse.draft_from(model.input_for(edges)).highest)
+  balanced = solved(model.input_for(edges))
   for room in [Room.unlimited(balanced), Room.least(balanced, none)] {
     var skipping = Scheduler(balanced, room), playing = Scheduler(balanced, room), played = 0
     while step(edit skipping) {
@@ -34,7 +33,7 @@ test "a skip lands just where playing every step does" (seed: u64) {
 test "laps within laps within laps are skipped" {
   n = 1_000_000
   text = "a 1 -> 1 b\nb 1 -> {n} c\nc 1 -> {n} d\nd 1 -> {n} e"
-  balanced = balance.solve(parse.draft_from(text).highest)
+  balanced = solved(text)
   var scheduler = Scheduler(balanced, Room.least(balanced, none)), played = 0
   while step(edit scheduler) {
     scheduler.skip_laps()

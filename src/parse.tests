@@ -1,4 +1,5 @@
 import random
+import ./helpers { pick }
 
 test "reads queues, and skips comments and blank lines" {
   pipeline =
@@ -91,8 +92,6 @@ const other_endings: List<Text> = ["\r", "\u{b}", "\u{c}", "\u{85}", "\u{2028}",
 
 const gaps: List<Text> = [" ", "\t", " \t "]
 const remarks: List<Text> = ["", " ", "#", " # scans", "# a 1 -> 1 b", " ## 5 \u{b5}s\t# start 9"]
-
-fn pick(edit rng: random.Rng, choices: [Text]) -> Text { choices[rng.below(choices.size)] }
 
 // Returns a file whose lines end in any of these ways, and its queues as `queues_read` words them.
 fn written(edit rng: random.Rng, endings: [Text]) -> (Text, List<Text>) {

@@ -1,7 +1,6 @@
-import ./balance
-import ./parse
+import ./helpers { solved }
 
-fn start(text: Str) -> Progress { Progress(balance.solve(parse.draft_from(text).highest)) }
+fn start(text: Str) -> Progress { Progress(solved(text)) }
 
 test "a stage runs only as far as its input and its share allow" {
   var progress = start("a 2 -> 3 b start 1")

@@ -1,7 +1,7 @@
-import ./parse
+import ./helpers { parsed }
 
 fn ratios_of(text: Str) -> List<(Int, Int)?> {
-  pipeline = parse.draft_from(text).highest
+  pipeline = parsed(text)
   relative_runs(pipeline, Forest.of(pipeline)).map(ratio => ratio.to_ints())
 }
 

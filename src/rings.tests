@@ -1,12 +1,9 @@
 import random
-import ./balance
+import ./helpers { solved }
 import ./model
-import ./parse
 import ./samples
 
-fn finding_for(text: Str, budget: Int) -> Finding {
-  try_each(balance.solve(parse.draft_from(text).highest), budget)
-}
+fn finding_for(text: Str, budget: Int) -> Finding { try_each(solved(text), budget) }
 
 test "some ring stalls just when the pipeline does" (seed: u64) {
   var rng = random.new(seed)

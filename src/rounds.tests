@@ -1,8 +1,7 @@
-import ./balance
-import ./parse
+import ./helpers { solved }
 
 fn stalled_lines(text: Str, rounds: Int) -> List<Int>? {
-  found = try stall_within(balance.solve(parse.draft_from(text).highest), rounds)
+  found = try stall_within(solved(text), rounds)
   found.queues.map(queue => queue.line)
 }
 

@@ -1,10 +1,9 @@
 import random
-import ./balance
-import ./parse
+import ./helpers { solved }
 
 // Returns the schedule, as in "4a b", and the most that each queue held.
 fn plan(text: Str, together: Str? = none) -> (Text, List<i128>) {
-  balanced = balance.solve(parse.draft_from(text).highest)
+  balanced = solved(text)
   pipeline = balanced.pipeline
   batch = pipeline.names.find_where(name => name == together)
   var scheduler = Scheduler(balanced, Room.least(balanced, batch)), words = List<Text>()
@@ -80,7 +79,7 @@ test "the largest runs, rates and starting items don't stop a schedule" (seed: u
     )
   }
 
-  balanced = balance.solve(parse.draft_from(text).highest)
+  balanced = solved(text)
   batches: [Stage?; 2] = [none, Size(rng.below(balanced.runs.size))]
   for together in batches {
     var scheduler = Scheduler(balanced, Room.least(balanced, together))

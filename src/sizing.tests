@@ -1,10 +1,7 @@
 import random
-import ./balance
+import ./helpers { solved }
 import ./model
-import ./parse
 import ./samples
-
-fn solved(text: Str) -> Balanced { balance.solve(parse.draft_from(text).highest) }
 
 // The steps and the sizes of the schedule that starts with this room.
 fn outcome(balanced: Balanced, room: Room) -> Rehearsal {

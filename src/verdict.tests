@@ -1,9 +1,9 @@
 import random
+import ./helpers { parsed, solved }
 import ./model { Edge }
-import ./parse
 import ./progress { Progress }
 
-fn verdict_on(text: Str) -> Verdict { judge(parse.draft_from(text).highest) }
+fn verdict_on(text: Str) -> Verdict { judge(parsed(text)) }
 
 fn stalled_lines(text: Str) -> List<Int>? {
   :stalled(found) = verdict_on(text) else return none
@@ -82,9 +82,9 @@ test "of several loops that stall, skipping doesn't change which is reported" (s
   }
 
   rng.shuffle(edit edges)
-  pipeline = parse.draft_from(model.input_for(edges)).highest
-  expected = stall_by_every_step(balance.solve(pipeline))?.queues.map(queue => queue.line)
-  expect stalled_lines(model.input_for(edges)) == expected
+  input = model.input_for(edges)
+  expected = stall_by_every_step(solved(input))?.queues.map(queue => queue.line)
+  expect stalled_lines(input) == expected
 }
 
 // Returns four lines, of which the last two stall after `turns` turns of the first two.
