@@ -2,7 +2,9 @@
 import random
 import server/scenarios { CommandResult, read_file, run_command, write_file }
 import ./model { Edge }
-import ./samples { bypasses, loops_at_paces, matching_edge, tangle }
+import ./samples {
+  bypasses, long_loop, loops_at_paces, matching_edge, one_loop, opened, tangle, tree,
+}
 
 const mapping: Str = embed "../examples/mapping.txt"
 const shuttle: Str = embed "../examples/shuttle.txt"
@@ -216,18 +218,6 @@ test "matches the model on rates that match" (seed: u64) with scenarios {
   with_tool(() => { _ = check_with_model(edges, 5, 6) })
 }
 
-// Returns queues whose rates match, with one route between any two stages.
-fn tree(edit rng: random.Rng, runs: [Int]) -> List<Edge> {
-  var edges = List<Edge>()
-  for stage in 1..runs.size {
-    other = rng.below(stage)
-    (from, to) = if rng.below(2) == 0 { (stage, other) } else { (other, stage) }
-    edges.push(matching_edge(edit rng, runs, from, to))
-  }
-
-  edges
-}
-
 test "with one route between any two stages, no queue could be smaller" (seed: u64) with scenarios {
   var rng = random.new(seed)
   runs = List.filled_by(6, _ => 1 + rng.below(7))
@@ -262,13 +252,13 @@ test "a tangle of 20 stages gets its whole schedule, if it has one" (seed: u64) 
   })
 }
 
-test "a ring with one wrong rate is reported with its true paces" (seed: u64) with scenarios {
-  var rng = random.new(seed), edges = List<Edge>()
+test "two routes with one wrong rate are reported with their true paces" (seed: u64)
+    with scenarios {
+  var rng = random.new(seed)
   runs = List.filled_by(2 + rng.below(5), _ => 1 + rng.below(6))
-  for stage in 0..runs.size {
-    next = (stage + 1) % runs.size
-    (from, to) = if rng.below(2) == 0 { (stage, next) } else { (next, stage) }
-    edges.push(matching_edge(edit rng, runs, from, to))
+  var edges = one_loop(edit rng, runs)
+  for edit edge in edges {
+    if rng.below(2) == 0 { edge = matching_edge(edit rng, runs, edge.to, edge.from) }
   }
 
   edges[0].makes += 1
@@ -282,26 +272,6 @@ test "a ring with one wrong rate is reported with its true paces" (seed: u64) wi
     expect outcome.exit_code == 3 and outcome.stdout == ""
     model.expect_true_mismatch(edges, outcome.stderr)
   })
-}
-
-// Returns a healthy loop of two new stages, whose schedule has trillions of steps. It may feed the
-// other stages, be fed by them or both, through queues that never hold anyone up.
-fn long_loop(edit rng: random.Rng, runs: [Int]) -> List<Edge> {
-  (a, b) = (runs.size, runs.size + 1)
-  (a_runs, b_runs) = (1_000_000_000_061, 1_000_000_000_039)
-  var edges: List<Edge> = [
-    Edge { from: a, makes: b_runs, to: b, takes: a_runs, start: 0 },
-    Edge { from: b, makes: a_runs, to: a, takes: b_runs, start: a_runs + b_runs },
-  ]
-
-  for _ in 0..rng.below(4) {
-    other = rng.below(runs.size)
-    (from, to) = if rng.below(2) == 0 { (a, other) } else { (other, a) }
-    edge = matching_edge(edit rng, runs + [a_runs], from, to)
-    edges.push(Edge { ..edge, start: 2 * a_runs * runs[other] })
-  }
-
-  edges
 }
 
 test "a stall that a few runs reach is reported, beside any loop" (seed: u64) with scenarios {
@@ -389,26 +359,10 @@ test "a range that runs backward exits with 2" with scenarios {
   })
 }
 
-// Gives the queue an open start, in any of its forms.
-fn opened(edit rng: random.Rng, edge: Edge) -> Edge {
-  low = rng.below(3)
-  high = low + rng.below(edge.makes + edge.takes + 1)
-  (start, open) = match rng.below(3) {
-    0 => (Int.max_value(), model.Range { low: 0, word: "auto" })
-    1 => (Int.max_value(), model.Range { low, word: "{low}.." })
-    else => (high, model.Range { low, word: "{low}..{high}" })
-  }
-
-  Edge { ..edge, start, open }
-}
-
 test "open starts get the first numbers that work, if any do" (seed: u64) with scenarios {
-  var rng = random.new(seed), edges = List<Edge>()
+  var rng = random.new(seed)
   runs = List.filled_by(2 + rng.below(3), _ => 1 + rng.below(4))
-  for from in 0..runs.size {
-    edges.push(matching_edge(edit rng, runs, from, (from + 1) % runs.size))
-  }
-
+  var edges = one_loop(edit rng, runs)
   for _ in 0..rng.below(4) {
     (from, to) = (rng.below(runs.size), rng.below(runs.size))
     edges.push(matching_edge(edit rng, runs, from, to))
@@ -847,11 +801,11 @@ test "with one route between any two stages, a batch gets the least sizes" (seed
 }
 
 test "--together never changes a chosen start" (seed: u64) with scenarios {
-  var rng = random.new(seed), edges = List<Edge>()
+  var rng = random.new(seed)
   runs = List.filled_by(2 + rng.below(3), _ => 1 + rng.below(4))
-  for from in 0..runs.size {
-    edge = matching_edge(edit rng, runs, from, (from + 1) % runs.size)
-    edges.push(if from == 0 or rng.below(2) == 0 { opened(edit rng, edge) } else { edge })
+  var edges = one_loop(edit rng, runs)
+  for edit edge in edges {
+    if edge.from == 0 or rng.below(2) == 0 { edge = opened(edit rng, edge) }
   }
 
   stage = rng.below(runs.size)
@@ -1079,16 +1033,14 @@ test "the batch's warning only says to raise a LOW where that can help" with sce
 
 test "the advice to raise a LOW comes just when some numbers allow the batch" (seed: u64)
     with scenarios {
-  var rng = random.new(seed), edges = List<Edge>()
-  ring = 2 + rng.below(2)
-  runs = List.filled_by(ring, _ => 2 + rng.below(3)) + [1]
-  for from in 0..ring {
-    edges.push(matching_edge(edit rng, runs, from, (from + 1) % ring))
-  }
+  var rng = random.new(seed)
+  on_loop = 2 + rng.below(2)
+  runs = List.filled_by(on_loop, _ => 2 + rng.below(3)) + [1]
+  var edges = one_loop(edit rng, runs[..on_loop])
 
-  // One queue leaves the ring, and another may close a second loop.
-  edges.push(matching_edge(edit rng, runs, 0, ring))
-  edges.push(matching_edge(edit rng, runs, rng.below(runs.size), rng.below(ring)))
+  // One queue leaves the loop, and another may close a second one.
+  edges.push(matching_edge(edit rng, runs, 0, on_loop))
+  edges.push(matching_edge(edit rng, runs, rng.below(runs.size), rng.below(on_loop)))
   for _ in 0..2 {
     index = rng.below(edges.size)
     edges[index] = opened(edit rng, edges[index])
@@ -1096,7 +1048,7 @@ test "the advice to raise a LOW comes just when some numbers allow the batch" (s
 
   chosen = model.first_choice(edges, runs) else return
   with_tool(() => {
-    for stage in 0..ring {
+    for stage in 0..on_loop {
       outcome = run_command("--together s{stage}", input: model.input_for(edges))
       is_warned = model.short_of_batch(chosen, runs, stage) is not none
       expect outcome.exit_code == 0 and outcome.stderr.is_empty() != is_warned

@@ -10,6 +10,36 @@ pub fn matching_edge(edit rng: random.Rng, runs: [Int], from: Int, to: Int) -> E
   Edge { from, makes, to, takes, start: rng.below(3) * rng.below(makes + takes + 1) }
 }
 
+// Gives the queue an open start, in any of its forms.
+pub fn opened(edit rng: random.Rng, edge: Edge) -> Edge {
+  low = rng.below(3)
+  high = low + rng.below(edge.makes + edge.takes + 1)
+  (start, open) = match rng.below(3) {
+    0 => (Int.max_value(), model.Range { low: 0, word: "auto" })
+    1 => (Int.max_value(), model.Range { low, word: "{low}.." })
+    else => (high, model.Range { low, word: "{low}..{high}" })
+  }
+
+  Edge { ..edge, start, open }
+}
+
+// Returns a loop through all the stages, in their order.
+pub fn one_loop(edit rng: random.Rng, runs: [Int]) -> List<Edge> {
+  List.filled_by(runs.size, from => matching_edge(edit rng, runs, from, (from + 1) % runs.size))
+}
+
+// Returns queues whose rates match, with one route between any two stages.
+pub fn tree(edit rng: random.Rng, runs: [Int]) -> List<Edge> {
+  var edges = List<Edge>()
+  for stage in 1..runs.size {
+    other = rng.below(stage)
+    (from, to) = if rng.below(2) == 0 { (stage, other) } else { (other, stage) }
+    edges.push(matching_edge(edit rng, runs, from, to))
+  }
+
+  edges
+}
+
 // Returns queues among many stages, whose rates match. Most lead to a later stage, and the rest
 // start with enough items that they only sometimes stall.
 pub fn tangle(edit rng: random.Rng, runs: [Int]) -> List<Edge> {
@@ -21,6 +51,26 @@ pub fn tangle(edit rng: random.Rng, runs: [Int]) -> List<Edge> {
     var edge = matching_edge(edit rng, runs, from, to)
     if is_feedback { edge.start += edge.takes * rng.below(2 * runs[to] + 1) }
     edges.push(edge)
+  }
+
+  edges
+}
+
+// Returns a healthy loop of two new stages, whose schedule has trillions of steps. It may feed the
+// other stages, be fed by them or both, through queues that never hold anyone up.
+pub fn long_loop(edit rng: random.Rng, runs: [Int]) -> List<Edge> {
+  (a, b) = (runs.size, runs.size + 1)
+  (a_runs, b_runs) = (1_000_000_000_061, 1_000_000_000_039)
+  var edges: List<Edge> = [
+    Edge { from: a, makes: b_runs, to: b, takes: a_runs, start: 0 },
+    Edge { from: b, makes: a_runs, to: a, takes: b_runs, start: a_runs + b_runs },
+  ]
+
+  for _ in 0..rng.below(4) {
+    other = rng.below(runs.size)
+    (from, to) = if rng.below(2) == 0 { (a, other) } else { (other, a) }
+    edge = matching_edge(edit rng, runs + [a_runs], from, to)
+    edges.push(Edge { ..edge, start: 2 * a_runs * runs[other] })
   }
 
   edges
