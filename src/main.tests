@@ -170,9 +170,7 @@ fn check_with_model(edges: [Edge], stages: Int, most: Int) -> CommandResult {
     expect outcome.exit_code == 0 and outcome.stderr == ""
     printed = model.read_output(outcome.stdout, stages)
     expect printed.runs == runs
-    model.expect_sound(edges, printed)
-    model.expect_no_spare_room(edges, printed)
-    model.expect_full_lines(edges, printed)
+    model.expect_good_plan(edges, printed)
   } else {
     expect outcome.exit_code == 4 and outcome.stdout == ""
     expect not model.can_finish(blamed(edges, outcome.stderr), runs)
@@ -241,9 +239,7 @@ test "a tangle of 20 stages gets its whole schedule, if it has one" (seed: u64) 
     if model.can_finish(edges, runs) {
       expect outcome.exit_code == 0 and outcome.stderr == ""
       printed = model.read_output(outcome.stdout, runs.size)
-      model.expect_sound(edges, printed)
-      model.expect_no_spare_room(edges, printed)
-      model.expect_full_lines(edges, printed)
+      model.expect_good_plan(edges, printed)
     } else {
       expect outcome.exit_code == 4 and outcome.stdout == ""
       expect not model.can_finish(blamed(edges, outcome.stderr), runs)
@@ -763,9 +759,7 @@ fn check_together(edges: [Edge], stages: Int, stage: Int) -> CommandResult {
     expect outcome.stdout.lines().count(line => "{line} ".starts_with("  s{stage} ")) == 1
     printed = model.read_output(outcome.stdout, stages)
     expect printed.runs == runs
-    model.expect_sound(edges, printed)
-    model.expect_no_spare_room(edges, printed, batched: stage)
-    model.expect_full_lines(edges, printed)
+    model.expect_good_plan(edges, printed, batched: stage)
   }
 
   outcome
@@ -869,13 +863,6 @@ test "a stall after a billion turns of a small loop is reported at once" with sc
   })
 }
 
-test "the model's two ways to tell a stall agree" (seed: u64) {
-  var rng = random.new(seed)
-  runs = List.filled_by(6, _ => 1 + rng.below(12))
-  edges = tangle(edit rng, runs)
-  expect model.loops_can_finish(edges, runs) == model.can_finish(edges, runs)
-}
-
 // Expects the fewest items for each start, and a true report of the stall with one item fewer.
 fn check_prompt_answers(edit rng: random.Rng, paces: [Int]) {
   (edges, runs) = loops_at_paces(edit rng, paces)
@@ -973,9 +960,7 @@ test "where routes bypass one another, the plan wastes nothing" (seed: u64) with
   (edges, runs) = bypasses(edit rng)
   with_tool(() => {
     printed = model.read_output(run_command("", input: model.input_for(edges)).stdout, runs.size)
-    model.expect_sound(edges, printed)
-    model.expect_no_spare_room(edges, printed)
-    model.expect_full_lines(edges, printed)
+    model.expect_good_plan(edges, printed)
     _ = check_together(edges, runs.size, edges[rng.below(edges.size)].to)
   })
 }

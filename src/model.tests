@@ -1,5 +1,8 @@
 // A slow and obvious reading of the spec, which shares no code with the program. Stages are named
 // s0, s1 and so on.
+import random
+import ./samples
+
 pub data Edge { from: Int, makes: Int, to: Int, takes: Int, start: Int, open: Range? = none }
 
 // An open start may have from `low` items up to its edge's `start`.
@@ -129,6 +132,13 @@ fn play_ring(ring: [Edge], most: [Int]) -> Played {
   }
 }
 
+test "the model's two ways to tell a stall agree" (seed: u64) {
+  var rng = random.new(seed)
+  runs = List.filled_by(6, _ => 1 + rng.below(12))
+  edges = samples.tangle(edit rng, runs)
+  expect loops_can_finish(edges, runs) == can_finish(edges, runs)
+}
+
 // Runs the other stages as far as they can go, and then tries all of the stage's runs in a row.
 // Returns the first queue that held too few items for that, and how many it held.
 pub fn short_of_batch(edges: [Edge], runs: [Int], stage: Int) -> (Int, Int)? {
@@ -205,8 +215,15 @@ fn rows(section: Str) -> List<List<Str>> { section.lines()[1..].map(line => line
 
 fn number(word: Str) -> Int { word.to_int() else panic("{word} isn't a number") }
 
+// The plan is safe, and wastes neither room nor lines.
+pub fn expect_good_plan(edges: [Edge], printed: Printed, batched: Int? = none) {
+  expect_sound(edges, printed)
+  expect_no_spare_room(edges, printed, batched)
+  expect_full_lines(edges, printed)
+}
+
 // Plays the printed schedule one run at a time.
-pub fn expect_sound(edges: [Edge], printed: Printed) {
+fn expect_sound(edges: [Edge], printed: Printed) {
   starts = edges.map(e => e.start)
   var held = copy starts, peaks = copy starts
   for stage in printed.order {
@@ -221,7 +238,7 @@ pub fn expect_sound(edges: [Edge], printed: Printed) {
 
 // No order fits one queue in less than its size while the others keep theirs. If a stage is
 // batched, only the orders that have its batch count.
-pub fn expect_no_spare_room(edges: [Edge], printed: Printed, batched: Int? = none) {
+fn expect_no_spare_room(edges: [Edge], printed: Printed, batched: Int?) {
   var queues = copy edges, runs = copy printed.runs
   if batched is some(stage) {
     queues = with_batch(edges, stage, runs[stage])
@@ -236,7 +253,7 @@ pub fn expect_no_spare_room(edges: [Edge], printed: Printed, batched: Int? = non
 }
 
 // Wherever a line ends, its stage has had its runs, lacks input or would overfill a size.
-pub fn expect_full_lines(edges: [Edge], printed: Printed) {
+fn expect_full_lines(edges: [Edge], printed: Printed) {
   var held = edges.map(e => e.start), left = copy printed.runs
   for at, stage in printed.order {
     held = after_run(edges, held, stage) else panic("s{stage} ran without enough input")
