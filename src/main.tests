@@ -2,14 +2,13 @@
 import random
 import server/scenarios { CommandResult, read_file, run_command, write_file }
 import ./model { Edge }
-import ./samples {
-  bypasses, long_loop, loops_at_paces, matching_edge, one_loop, opened, tangle, tree,
-}
+import ./samples { bypasses, loops_at_paces, matching_edge, one_loop, opened, tangle, tree }
+import ./end_to_end/checks { blamed, check_together, check_with_model, with_numbers }
 
 const mapping: Str = embed "../examples/mapping.txt"
 const shuttle: Str = embed "../examples/shuttle.txt"
 
-fn with_tool(scene: fn()) {
+pub fn with_tool(scene: fn()) {
   scenarios.run(main, autostart: false, files: [("mapping.txt", mapping)], scene)
 }
 
@@ -98,98 +97,6 @@ test "a stalled pipeline whose lines end in CR alone gets no schedule" with scen
   })
 }
 
-test "mismatched rates exit with 3, and show both routes" with scenarios {
-  with_tool(() => {
-    input = "camera 1 -> 1 detector\ncamera 1 -> 3 tracker\ndetector 2 -> 4 tracker start 1"
-    expect run_command("", input: input) == CommandResult {
-      exit_code: 3,
-      stderr: """
-        balance: mismatched rates between detector and tracker
-        This queue needs 2 runs of detector for every 1 of tracker:
-          line 3: detector 2 -> 4 tracker start 1
-        But these together need 3 runs of detector for every 1 of tracker:
-          line 1: camera 1 -> 1 detector
-          line 2: camera 1 -> 3 tracker
-
-        """,
-    }
-
-    expect run_command("", input: "a 2 -> 1 b\na 3 -> 1 b").stderr
-      .contains("But this one needs 1 run of a for every 2 of b:\n  line 1: a 2 -> 1 b\n")
-
-    expect run_command("", input: "filter 2 -> 1 filter start 1") == CommandResult {
-      exit_code: 3,
-      stderr: """
-        balance: mismatched rates: filter doesn't take from its own queue as many items as it adds
-          line 1: filter 2 -> 1 filter start 1
-
-        """,
-    }
-  })
-}
-
-test "runs that can't be counted exit with 5" with scenarios {
-  with_tool(() => {
-    expect run_command("", input: "a {1 << 62} -> 1 b\nb 2 -> 1 c") == CommandResult {
-      exit_code: 5,
-      stderr: "balance: the rates match, but a stage would run 2^63 times or more in one schedule\n",
-    }
-  })
-}
-
-test "a stalled loop exits with 4, and shows what each stage is waiting for" with scenarios {
-  with_tool(() => {
-    expect run_command("", input: "lidar 1 -> 4 mapper\nmapper 4 -> 1 lidar start 3")
-      == CommandResult {
-        exit_code: 4,
-        stderr: """
-          balance: stalled loop: lidar -> mapper -> lidar
-          The rates match, but these queues start with too few items to keep it going:
-            line 1: lidar 1 -> 4 mapper
-              mapper never runs: it needs 4, and the queue holds 3
-            line 2: mapper 4 -> 1 lidar start 3
-              lidar can't get past run 3: it needs 1, and the queue holds 0
-          Write "start auto" on one of these lines to have the number worked out.
-
-          """,
-      }
-  })
-}
-
-// Compares the command with the model. No stage may need more than `most` runs.
-fn check_with_model(edges: [Edge], stages: Int, most: Int) -> CommandResult {
-  outcome = run_command("", input: model.input_for(edges))
-  runs = model.fewest_runs(edges, stages, most) else {
-    expect outcome.exit_code == 3 and outcome.stdout == ""
-    expect model.fewest_runs(blamed(edges, outcome.stderr), stages, most) is none
-    model.expect_true_mismatch(edges, outcome.stderr)
-    return outcome
-  }
-
-  if model.can_finish(edges, runs) {
-    expect outcome.exit_code == 0 and outcome.stderr == ""
-    printed = model.read_output(outcome.stdout, stages)
-    expect printed.runs == runs
-    model.expect_good_plan(edges, printed)
-  } else {
-    expect outcome.exit_code == 4 and outcome.stdout == ""
-    expect not model.can_finish(blamed(edges, outcome.stderr), runs)
-    model.expect_true_stall(edges, outcome.stderr)
-  }
-
-  outcome
-}
-
-// The queues that a report names have to show its fault by themselves.
-fn blamed(edges: [Edge], report: Str) -> List<Edge> {
-  var named = List<Edge>()
-  for index, edge in edges {
-    if report.contains("line {index + 1}:") { named.push(edge) }
-  }
-
-  named
-}
-
 test "matches the model on any rates" (seed: u64) with scenarios {
   var rng = random.new(seed)
   edges = List.filled_by(1 + rng.below(4), _ => Edge {
@@ -245,44 +152,6 @@ test "a tangle of 20 stages gets its whole schedule, if it has one" (seed: u64) 
       expect not model.can_finish(blamed(edges, outcome.stderr), runs)
       model.expect_true_stall(edges, outcome.stderr)
     }
-  })
-}
-
-test "two routes with one wrong rate are reported with their true paces" (seed: u64)
-    with scenarios {
-  var rng = random.new(seed)
-  runs = List.filled_by(2 + rng.below(5), _ => 1 + rng.below(6))
-  var edges = one_loop(edit rng, runs)
-  for edit edge in edges {
-    if rng.below(2) == 0 { edge = matching_edge(edit rng, runs, edge.to, edge.from) }
-  }
-
-  edges[0].makes += 1
-  for edit edge in edges {
-    if rng.below(3) == 0 { edge = opened(edit rng, edge) }
-  }
-
-  rng.shuffle(edit edges)
-  with_tool(() => {
-    outcome = run_command("", input: model.input_for(edges))
-    expect outcome.exit_code == 3 and outcome.stdout == ""
-    model.expect_true_mismatch(edges, outcome.stderr)
-  })
-}
-
-test "a stall that a few runs reach is reported, beside any loop" (seed: u64) with scenarios {
-  var rng = random.new(seed)
-  runs = List.filled_by(8, _ => 1 + rng.below(12))
-  var edges = tangle(edit rng, runs)
-  while model.can_finish(edges, runs) { edges = tangle(edit rng, runs) }
-
-  edges.append(long_loop(edit rng, runs))
-  rng.shuffle(edit edges)
-  with_tool(() => {
-    outcome = run_command("", input: model.input_for(edges))
-    expect outcome.exit_code == 4 and outcome.stdout == ""
-    expect not model.can_finish(blamed(edges, outcome.stderr), runs)
-    model.expect_true_stall(edges, outcome.stderr)
   })
 }
 
@@ -497,12 +366,6 @@ test "a stalled loop with no open start suggests one, though another loop has on
       "\nWrite \"start auto\" on one of these lines to have the number worked out.\n"
     )
   })
-}
-
-// Returns the queues with the starts that --fill printed.
-fn with_numbers(edges: [Edge], filled: Str) -> List<Edge> {
-  numbers = filled.lines().map(line => line.cut_last(' ').1?.to_int() else panic("{line}"))
-  List.filled_by(edges.size, at => Edge { ..edges[at], start: numbers[at], open: none })
 }
 
 // Whether the queue at `index` can have `start` items, while the open starts after it are highest.
@@ -738,33 +601,6 @@ test "a loop with too few items for the batch gets its usual schedule, and a war
   })
 }
 
-// Compares --together with the model, and with the usual answer. The starts are plain.
-fn check_together(edges: [Edge], stages: Int, stage: Int) -> CommandResult {
-  usual = run_command("", input: model.input_for(edges))
-  outcome = run_command("--together s{stage}", input: model.input_for(edges))
-  if usual.exit_code != 0 {
-    expect outcome == usual
-    return outcome
-  }
-
-  runs = model.read_output(usual.stdout, stages).runs
-  if model.short_of_batch(edges, runs, stage) is some((index, held)) {
-    expect outcome.exit_code == 0 and outcome.stdout == usual.stdout
-    expect outcome.stderr.ends_with(
-      "{model.quote(edges, index)}    the batch needs {edges[index].takes * runs[stage]}, "
-        + "and the queue can gather {held} before s{stage} runs\n"
-    )
-  } else {
-    expect outcome.exit_code == 0 and outcome.stderr == ""
-    expect outcome.stdout.lines().count(line => "{line} ".starts_with("  s{stage} ")) == 1
-    printed = model.read_output(outcome.stdout, stages)
-    expect printed.runs == runs
-    model.expect_good_plan(edges, printed, batched: stage)
-  }
-
-  outcome
-}
-
 test "a stage of a tangle is batched if the model can batch it" (seed: u64) with scenarios {
   var rng = random.new(seed)
   runs = List.filled_by(2 + rng.below(19), _ => 1 + rng.below(12))
@@ -840,26 +676,6 @@ test "a loop that goes round a billion times doesn't delay another's open start"
   with_tool(() => {
     expect run_command("--fill", input: "{loops} auto\n")
       == CommandResult { stdout: "{loops} 1000000000\n" }
-  })
-}
-
-test "a stall after a billion turns of a small loop is reported at once" with scenarios {
-  input =
-    "a 1 -> 1 b\nb 1 -> 1 a start 1\na 1 -> 1000000000 c\nc 1000000000 -> 1 a start 999999999\n"
-  with_tool(() => {
-    expect run_command("", input: input) == CommandResult {
-      exit_code: 4,
-      stderr: """
-        balance: stalled loop: a -> c -> a
-        The rates match, but these queues start with too few items to keep it going:
-          line 3: a 1 -> 1000000000 c
-            c never runs: it needs 1000000000, and the queue holds 999999999
-          line 4: c 1000000000 -> 1 a start 999999999
-            a can't get past run 999999999: it needs 1, and the queue holds 0
-        Write "start auto" on one of these lines to have the number worked out.
-
-        """,
-    }
   })
 }
 
