@@ -73,6 +73,54 @@ test "the shuttle's pipeline gets its fewest runs and least sizes" with scenario
   })
 }
 
+test "lines may be blank or end in CR LF, and a stage may feed itself" with scenarios {
+  input = "\u{feff}lidar 1 -> 4 mapper\r\n\r\nmapper 2 -> 2 mapper start 3\r\n"
+  with_tool(() => {
+    expect run_command("-", input: input) == CommandResult {
+      stdout: """
+        Stage   Runs
+        lidar      4
+        mapper     1
+
+        Schedule
+          lidar x4
+          mapper
+
+        Queue             Line  Start  Size
+        lidar -> mapper      1      0     4
+        mapper -> mapper     3      3     3
+
+        """,
+    }
+  })
+}
+
+test "separate parts share one schedule" with scenarios {
+  input = "imu 1 -> 2 pose\ncam 3 -> 1 crop\n"
+  with_tool(() => {
+    expect run_command("", input: input) == CommandResult {
+      stdout: """
+        Stage  Runs
+        imu       2
+        pose      1
+        cam       1
+        crop      3
+
+        Schedule
+          imu x2
+          pose
+          cam
+          crop x3
+
+        Queue        Line  Start  Size
+        imu -> pose     1      0     2
+        cam -> crop     2      0     3
+
+        """,
+    }
+  })
+}
+
 test "input that can't be read exits with 2" with scenarios {
   with_tool(() => {
     expect run_command("gone.txt")
@@ -90,7 +138,7 @@ test "input that can't be read exits with 2" with scenarios {
 
 test "a stalled pipeline whose lines end in CR alone gets no schedule" with scenarios {
   with_tool(() => {
-    input = "lidar 1 -> 4 mapper # scans\rmapper 4 -> 1 lidar start 3\r"
+    input = "lidar 1 -> 4 mapper # scans\rmapper 4 -> 1 lidar start 3" + each("\r", "\n")
     expect run_command("", input: input) == CommandResult {
       exit_code: 2,
       stderr: "balance: line 1: a line has to end with LF or CR LF, and this has another line break\n",

@@ -36,6 +36,16 @@ test "mismatched rates exit with 3, and show both routes" with scenarios {
   })
 }
 
+test "a stage's own queue may be the only mismatch" with scenarios {
+  with_tool(() => {
+    outcome = run_command("", input: "cam 1 -> 1 filter\nfilter 2 -> 1 filter start 1\n")
+    expect outcome.exit_code == 3 and outcome.stdout == ""
+    expect outcome.stderr.contains(
+      "filter doesn't take from its own queue as many items as it adds"
+    )
+  })
+}
+
 test "two routes with one wrong rate are reported with their true paces" (seed: u64)
     with scenarios {
   var rng = random.new(seed)
@@ -58,9 +68,10 @@ test "two routes with one wrong rate are reported with their true paces" (seed: 
   })
 }
 
-test "runs that can't be counted exit with 5" with scenarios {
+test "runs that can't be counted exit with 5, even beside a stall" with scenarios {
+  input = each("a {1 << 62} -> 1 b\nb 2 -> 1 c", "x 1 -> 1 x\na {1 << 62} -> 1 b\nb 2 -> 1 c\n")
   with_tool(() => {
-    expect run_command("", input: "a {1 << 62} -> 1 b\nb 2 -> 1 c") == CommandResult {
+    expect run_command("", input: input) == CommandResult {
       exit_code: 5,
       stderr: "balance: the rates match, but a stage would run 2^63 times or more in one schedule\n",
     }
@@ -119,5 +130,25 @@ test "a stall after a billion turns of a small loop is reported at once" with sc
 
         """,
     }
+  })
+}
+
+test "of two loops that stall, the one that stalls far sooner is reported" with scenarios {
+  input = """
+    cam 1 -> 1 cam2
+    cam2 1 -> 1 cam start 1
+    cam 1 -> 1000000000001 cam3
+    cam3 1000000000001 -> 1 cam start 1000000000000
+    imu 1 -> 1 imu2
+    imu2 1 -> 1 imu start 1
+    imu 1 -> 1001 imu3
+    imu3 1001 -> 1 imu start 1000
+
+    """
+
+  with_tool(() => {
+    outcome = run_command("", input: input)
+    expect outcome.exit_code == 4 and outcome.stdout == ""
+    expect outcome.stderr.starts_with("balance: stalled loop: imu -> imu3 -> imu\n")
   })
 }

@@ -42,8 +42,12 @@ test "--fill reports each fault just as the command does without it" with scenar
   })
 }
 
-test "--fill may still be given twice" with scenarios {
+test "--fill may be given twice" with scenarios {
   with_tool(() => {
     expect run_command("--fill --fill mapping.txt") == CommandResult { stdout: mapping }
+
+    input = "detect 1 -> 1 track\ntrack 1 -> 3 fusion\ntrack 1 -> 1 detect start"
+    expect run_command("--fill --together detect --fill", input: "{input} auto\n")
+      == CommandResult { stdout: "{input} 1\n" }
   })
 }

@@ -90,6 +90,46 @@ test "a queue that a batch's bypass doesn't need stays small" with scenarios {
   })
 }
 
+test "stages take turns beside a batch, to keep a bypass small" with scenarios {
+  input = "left 1 -> 1 detect\nright 2 -> 2 log\nimu 9 -> 3 log\nleft 1 -> 1 log\n"
+    + "right 1 -> 1 detect\nimu 3 -> 1 detect start 4\n"
+
+  with_tool(() => {
+    expect run_command("--together detect", input: input) == CommandResult {
+      stdout: """
+        Stage   Runs
+        left       3
+        detect     3
+        right      3
+        log        3
+        imu        1
+
+        Schedule
+          left
+          right
+          imu
+          log
+          left
+          right
+          log
+          left
+          right
+          detect x3
+          log
+
+        Queue            Line  Start  Size
+        left -> detect      1      0     3
+        right -> log        2      0     2
+        imu -> log          3      0     9
+        left -> log         4      0     1
+        right -> detect     5      0     3
+        imu -> detect       6      4     7
+
+        """,
+    }
+  })
+}
+
 test "a schedule isn't drawn out where the sizes let its lines run on" with scenarios {
   input = "cam 1 -> 1 blend\ncam 1 -> 8294400 stats\nstats 8294400 -> 1 blend start 4147200\n"
   with_tool(() => {
