@@ -2,11 +2,22 @@
 # Runs the built program, $PROGRAM, on pipelines that are too large for the simulated machine.
 set -eu
 
-# Runs the program on the file `in`, and saves what it prints in `out` and `err`.
+# expect_exit CODE [OPTION...] runs the program on the file `in` for at most a minute, and saves
+# what it prints in `out` and `err`.
 expect_exit() {
-  code=0
-  "$PROGRAM" in > out 2> err || code=$?
-  [ "$code" = "$1" ] || { echo "expected exit code $1, but got $code: $(head -c 300 err)"; exit 1; }
+  expect_exit_through cat "$@"
+}
+
+# The same, for output that's too long to save. It goes through the command $1 first.
+expect_exit_through() {
+  filter=$1 expected=$2
+  shift 2
+  echo 0 > code
+  { timeout 60 "$PROGRAM" "$@" in 2> err || echo $? > code; } | $filter > out
+  [ "$(cat code)" = "$expected" ] || {
+    echo "expected exit code $expected, but got $(cat code): $(head -c 300 err)"
+    exit 1
+  }
 }
 
 expect_same() {
@@ -62,7 +73,8 @@ expect_same "$(awk '/^  / { runs[$1] += NF == 2 ? substr($2, 2) : 1 } END { prin
 
 # A schedule that could never be held in memory starts to print at once.
 echo 'a 1000000000000000003 -> 1000000000000000009 b' > in
-expect_same "$("$PROGRAM" in | head -n 7 | tail -n 2 | tr -d '\n')" '  a x2  b'
+expect_exit_through 'head -n 7' 141
+expect_same "$(tail -n 2 out | tr -d '\n')" '  a x2  b'
 
 # Prints $1 loops of ten stages, each closed by a queue with the start $3. Each loop is fed by the
 # one before it if $2 is 0, and shares a stage with it if $2 is 1.
@@ -82,7 +94,7 @@ loops() {
 for count in 100 10000; do
   for shares in 0 1; do
     loops $count $shares auto > in
-    timeout 60 "$PROGRAM" --fill in > out
+    expect_exit 0 --fill
     loops $count $shares 1000000000000 | cmp - out
   done
 done
@@ -93,17 +105,20 @@ expect_same "$(tail -n 1 out)" '  line 200001: s200000 1 -> 1 s0 start 1'
 
 # A stage on a loop of 200,001 is batched if the loop has two items, and warned about if it has one.
 { chain 200000 '1 -> 1'; echo 's0 1 -> 2 sink'; echo 's200000 1 -> 1 s0 start 2'; } > in
-timeout 60 "$PROGRAM" --together s100000 in > out 2> err
+expect_exit 0 --together s100000
 expect_same "$(grep ' x2$' out; cat err)" '  s100000 x2'
 
 { chain 200000 '1 -> 1'; echo 's0 1 -> 2 sink'; echo 's200000 1 -> 1 s0 start 1'; } > in
-timeout 60 "$PROGRAM" --together s100000 in > out 2> err
-"$PROGRAM" in | cmp - out
+expect_exit 0 --together s100000
 expect_same "$(tail -n 1 err)" '    the batch needs 2, and the queue can gather 1 before s100000 runs'
+mv out warned
+expect_exit 0
+cmp out warned
 
 # Small queues before a batch can make the schedule endless, and it still starts to print at once.
 printf 'a 1 -> 1 b\nb 1 -> 1 c\nc 1 -> 1000000000000 d\n' > in
-expect_same "$("$PROGRAM" --together c in | head -n 11 | tail -n 4 | tr -d '\n')" '  a  b  a  b'
+expect_exit_through 'head -n 11' 141 --together c
+expect_same "$(tail -n 4 out | tr -d '\n')" '  a  b  a  b'
 
 # A 4K camera's open starts come after 25 million steps, and no time goes into choosing them.
 cat > in <<'END'
@@ -116,7 +131,8 @@ stats 1 -> 1 exposure start auto
 exposure 8294400 -> 1 gain start auto
 exposure 1 -> 1 camera start auto
 END
-expect_same "$(timeout 60 "$PROGRAM" in | tail -n 7 | awk '{ printf "%s ", $NF }')" '0 0 1 0 0 8294400 1 '
+expect_exit_through 'tail -n 7' 0
+expect_same "$(awk '{ printf "%s ", $NF }' out)" '0 0 1 0 0 8294400 1 '
 
 # Prints 100 small loops, each closed by the start $1, in slow loops that are closed by $2.
 fast_loops() {
@@ -132,7 +148,7 @@ fast_loops() {
 }
 
 fast_loops auto auto > in
-timeout 60 "$PROGRAM" --fill in > out
+expect_exit 0 --fill
 fast_loops 1 1000000000 | cmp - out
 
 # Thirty loops, each twice as fast as the next, have no lap worth skipping. A stall is still reported.
@@ -140,7 +156,7 @@ awk 'BEGIN {
   for (i = 0; i < 30; i++) print "s" i, "1 -> 2 s" (i + 1) "\ns" (i + 1), "2 -> 1 s" i, "start 2"
   print "s0 1 -> 1073741824 z\nz 1073741824 -> 1 s0 start 1073741823"
 }' > in
-timeout 60 "$PROGRAM" in 2> err || true
+expect_exit 4
 expect_same "$(grep 'get past' err)" \
   "    s0 can't get past run 1073741823: it needs 1, and the queue holds 0"
 
@@ -150,5 +166,5 @@ expect_same "$(grep 'get past' err)" \
   printf 'left 1 -> 1 log\n%.0s' $(seq 15)
   printf 'right 1 -> 1 detect\nimu 2499 -> 1 detect start 2500\n'
 } > in
-"$PROGRAM" --together detect in > out
+expect_exit 0 --together detect
 expect_same "$(grep -c '^left -> log .* 1$' out)" 15
