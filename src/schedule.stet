@@ -6,9 +6,11 @@
 // all for input, the loop has stalled. This is Parks's method for process networks.
 //
 // A stage whose runs are kept together waits until it has input and room for all of them.
+part rehearsal
+
 import ./balance { Balanced }
 import ./laps { Laps }
-import ./meaning { has_schedule, level, then_run }
+import ./meaning { Order, has_schedule, is_schedule, level, then_run }
 import ./pipeline { Queue, Stage }
 import ./progress { Progress }
 import ./room { Room, Wait, portion }
@@ -94,17 +96,6 @@ pub fn Scheduler.next(edit self) -> Step? {
   }
 }
 
-// Call this after each step, if the steps themselves aren't wanted. It moves on past any that would
-// only repeat earlier ones.
-pub fn Scheduler.skip_laps(edit self) {
-  claim @progress.balanced == old @progress.balanced
-
-  @policy.laps.after_step(edit @progress, @policy.room)
-}
-
-// Counts the steps that `skip_laps` has followed or skipped.
-pub fn Scheduler.steps(self) -> i128 { @policy.laps.steps }
-
 proof fn runs_add_up(order: [Stage], stage: Stage, first: Int, more: Int) {
   require first >= 0, more >= 0
   claim then_run(then_run(order, stage, first), stage, more) == then_run(order, stage, first + more)
@@ -120,7 +111,7 @@ type Policy {
   waiting_at: List<Size?>,  // for each stage, its position in `waits`
   // For each stage, how many of its queues are known not to block it. Only its own run undoes that.
   cleared: List<Size>,
-  laps: Laps = Laps(),
+  growths: Int = 0,  // how often a queue has been given more room
 }
 
 // Downstream stages are finished first, so that items are pulled through and don't sit in queues.
@@ -193,7 +184,7 @@ fn Policy.break_circle(edit self, progress: Progress, first: Size) {
 
   at = growths.find(cheapest) else panic("the least growth is one of them")
   @room.sizes[circle[at].queue] += cheapest
-  @laps.forget()
+  @growths += 1
   @end_waits_from(first + at)
 }
 

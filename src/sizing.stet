@@ -7,7 +7,7 @@
 import ./balance { Balanced }
 import ./pipeline { Stage }
 import ./room { Room }
-import ./schedule { Scheduler }
+import ./schedule { Rehearsal, Scheduler }
 
 // README.md gives this limit. A step may visit every queue, so a large pipeline gets fewer.
 fn step_limit(queues: Int) -> Int { 50_000_000 / max(queues, 50) }
@@ -49,7 +49,7 @@ fn better_sizes(balanced: Balanced, least: Room, limit: Int) -> List<i128>? {
   if better.steps - first.steps > budget { none } else { room.sizes }
 }
 
-data Rehearsal {
+data Outcome {
   peaks: List<i128>,
   steps: i128,
   stops_short: Bool,  // whether some step could have gone on, within the sizes to be printed
@@ -57,24 +57,23 @@ data Rehearsal {
 
 // Goes through a schedule without printing it. Returns none if it takes more steps than the budget,
 // of which skipped steps take nothing.
-fn rehearse(balanced: Balanced, room: Room, edit budget: Int, printed: Room? = none) -> Rehearsal? {
+fn rehearse(balanced: Balanced, room: Room, edit budget: Int, printed: Room? = none) -> Outcome? {
   if budget < balanced.runs.size { return none }
 
-  var scheduler = Scheduler(balanced, room), stops_short = false
+  var rehearsal = Rehearsal(Scheduler(balanced, room)), stops_short = false
   loop {
-    next = scheduler.next() catch _ { panic("a pipeline stalled with room that it fits in") }
-    step = next else break
-    if budget == 0 { return none }
-
-    budget -= 1
-
     // A lap that's skipped has no more input and no more room than the one that it repeats.
-    if printed is some(sizes) and sizes.lets_run(scheduler.progress, step.stage) {
-      stops_short = true
+    has_moved = rehearsal.advance_watching((step, progress) => {
+      if printed is some(sizes) and sizes.lets_run(progress, step.stage) { stops_short = true }
+    }) catch _ {
+      panic("a pipeline stalled with room that it fits in")
     }
 
-    scheduler.skip_laps()
+    if not has_moved { break }
+    if budget == 0 { return none }
+    budget -= 1
   }
 
-  Rehearsal { peaks: scheduler.progress.peaks, steps: scheduler.steps(), stops_short }
+  peaks = rehearsal.scheduler.progress.peaks
+  Outcome { peaks, steps: rehearsal.steps_covered(), stops_short }
 }

@@ -4,7 +4,7 @@ import ./model
 import ./samples
 
 // The steps and the sizes of the schedule that starts with this room.
-fn outcome(balanced: Balanced, room: Room) -> Rehearsal {
+fn outcome(balanced: Balanced, room: Room) -> Outcome {
   var budget = 100_000
   rehearse(balanced, room, edit budget) else panic("it's short, or it repeats")
 }
@@ -57,5 +57,5 @@ test "a trillion steps that repeat are within the limit" {
   n = 1_000_000_000_000
   balanced = solved("cam 1 -> 1 blend\ncam 1 -> {2 * n} stats\nstats {2 * n} -> 1 blend start {n}")
   expect outcome(balanced, room_for(balanced, none))
-    == Rehearsal { peaks: [n, 2 * n, 2 * n], steps: 5, stops_short: false }
+    == Outcome { peaks: [n, 2 * n, 2 * n], steps: 5, stops_short: false }
 }

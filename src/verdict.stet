@@ -11,7 +11,7 @@ import ./pipeline { Pipeline }
 import ./rates { Mismatch }
 import ./rings
 import ./rounds
-import ./schedule { Scheduler }
+import ./schedule { Rehearsal, Scheduler }
 import ./stall { Stall }
 
 // The steps that may go into choosing which loop to report, once it's known that one stalls.
@@ -123,27 +123,25 @@ pub fn stall_in_loops(take loops: Balanced, patience: Int = 0) -> Stall? {
   // and another to trying each ring by itself.
   spacing = steps_per_round(loops.pipeline)
   spec pipeline = loops.pipeline
-  var scheduler = Scheduler.with_any_room(loops), steps = 0, round_count = 1
+  var rehearsal = Rehearsal(Scheduler.with_any_room(loops)), round_count = 1
   loop {
-    invariant scheduler.progress.balanced.pipeline == pipeline
+    invariant rehearsal.scheduler.progress.balanced.pipeline == pipeline
 
-    step = scheduler.next() catch found { return earlier_stall(scheduler, patience) else found }
-    if step is none {
-      spec played = Order { stages: scheduler.progress.order }
-      prove is_schedule(pipeline, played.stages)
-      return none
+    has_moved = rehearsal.advance() catch found {
+      return earlier_stall(rehearsal, patience) else found
     }
 
-    scheduler.skip_laps()
-    steps += 1
+    if not has_moved { return none }
+
+    steps = rehearsal.steps_played
     if steps == round_count * spacing {
-      if rounds.stall_within(scheduler.progress.balanced, round_count) is some(found) {
+      if rounds.stall_within(rehearsal.scheduler.progress.balanced, round_count) is some(found) {
         return found
       }
 
-      match rings.try_each(scheduler.progress.balanced, steps / 4) {
+      match rings.try_each(rehearsal.scheduler.progress.balanced, steps / 4) {
         :clear => return none
-        :stalled(found) if steps >= patience => return earlier_stall(scheduler, patience) else found
+        :stalled(found) if steps >= patience => return earlier_stall(rehearsal, patience) else found
         :stalled(_) | :gave_up => {}
       }
 
@@ -155,8 +153,8 @@ pub fn stall_in_loops(take loops: Balanced, patience: Int = 0) -> Stall? {
 fn steps_per_round(pipeline: Pipeline) -> Int { 8 * pipeline.size() }
 
 // The steps that were skipped have earned rounds too. Returns the stall that those would have met.
-fn earlier_stall(scheduler: Scheduler, patience: Int) -> Stall? {
-  loops = scheduler.progress.balanced
-  earned = Int(scheduler.steps() / steps_per_round(loops.pipeline))
+fn earlier_stall(rehearsal: Rehearsal, patience: Int) -> Stall? {
+  loops = rehearsal.scheduler.progress.balanced
+  earned = Int(rehearsal.steps_covered() / steps_per_round(loops.pipeline))
   rounds.stall_within(loops, earned, most_played: patience / loops.pipeline.size())
 }
