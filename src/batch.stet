@@ -1,4 +1,4 @@
-// Decides whether a stage can make all its runs in a row.
+// Decides whether a stage can make all its runs in a row, and says what that asks of its queues.
 //
 // It can if its input queues can gather enough before its first run. Only a loop can prevent that,
 // since the stages on it can't get far until they have the stage's own output.
@@ -45,6 +45,17 @@ pub fn open_starts_could_help(draft: Draft, chosen: Balanced, stage: Stage) -> B
   var highest = copy chosen
   for index, queue in draft.highest.queues { highest.set_start(index, queue.start) }
   shortfall(highest, stage) is none
+}
+
+// Returns how many items the stage has to add to the queue, or take from it, in one go. Even in a
+// batch, its own queue only needs enough for one run, which puts that back.
+pub fn portion(queue: Queue, stage: Stage, balanced: Balanced, batched: Stage?) -> i128 {
+  rate = i128(if stage == queue.consumer { queue.consumes } else { queue.produces })
+  if stage == batched and queue.producer != queue.consumer {
+    rate * balanced.runs[stage]
+  } else {
+    rate
+  }
 }
 
 // Returns the most runs that the stages on its loops can make while `idle` makes none. Those that

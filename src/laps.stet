@@ -9,10 +9,12 @@
 // Laps are found by comparing each step with a mark, which is moved at doubling intervals. This is
 // Brent's method. A lap may have skipped laps inside it, so the marks are in levels, and each skip
 // on one level counts as a step on the next.
+import ./pipeline { Stage }
 import ./progress { Mark, Progress }
 import ./room { Room, Wait }
 
 pub type Laps {
+  batched: Stage?,               // as the steps were chosen with
   pub readonly steps: i128 = 0,  // those that were skipped too
   levels: List<Level> = [],
   suspect: Size = 0,  // the queue that last ruled out a lap, and will likely do so again
@@ -24,7 +26,7 @@ data Level {
   age: Int = 0,  // the steps on this level since the interval began
 }
 
-pub fn Laps.new() -> Laps { Laps {} }
+pub fn Laps.new(batched: Stage?) -> Laps { Laps { batched } }
 
 // Earlier steps say nothing of later ones once the room has changed.
 pub fn Laps.forget(edit self) { @levels.clear() }
@@ -88,8 +90,8 @@ fn Laps.repeats(edit self, progress: Progress, room: Room, mark: Mark) -> Int? {
         return none
       }
 
-      for_items = room.shortage(progress, Wait { stage: queue.consumer, queue: @suspect })
-      for_room = room.shortage(progress, Wait { stage: queue.producer, queue: @suspect })
+      for_items = room.shortage(progress, Wait { stage: queue.consumer, queue: @suspect }, @batched)
+      for_room = room.shortage(progress, Wait { stage: queue.producer, queue: @suspect }, @batched)
       most = min(most, min(steady_laps(for_items, -gain), steady_laps(for_room, gain)))
       if most == 0 { return none }
     }

@@ -8,7 +8,8 @@ pub type Rehearsal {
 }
 
 pub fn Rehearsal.new(take scheduler: Scheduler) -> Rehearsal {
-  Rehearsal { scheduler, steps_played: 0, laps: Laps() }
+  laps = Laps(scheduler.policy.batched)
+  Rehearsal { scheduler, steps_played: 0, laps }
 }
 
 // Returns how far into the schedule it has got, counting the steps that were skipped too.

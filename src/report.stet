@@ -63,11 +63,11 @@ fn write_plan(take runnable: Runnable, together: Stage?) {
   runs_table = runs(balanced)
   io.write_stdout("{runs_table}\nSchedule\n")
 
-  var scheduler = Scheduler(balanced, sizing.room_for(balanced, together)), unwritten = ""
+  var scheduler = Scheduler(balanced, sizing.room_for(balanced, together), together), unwritten = ""
   spec var steps = List<Step>()
   loop {
     invariant scheduler.progress.balanced == solution
-    invariant scheduler.together() == together
+    invariant scheduler.batched() == together
     invariant printout.keeps_together(steps, solution.runs, together)
     invariant scheduler.progress.order == order_of(steps)
     invariant every step in steps {

@@ -15,7 +15,7 @@ pub fn stall_within(balanced: Balanced, rounds: Int, most_played: Int = Int.max_
   }
 
   room = Room.unlimited(balanced)
-  var progress = Progress(balanced), laps = Laps(), next_look: i128 = 1
+  var progress = Progress(balanced), laps = Laps(batched: none), next_look: i128 = 1
   for _ in 0..most_played {
     if next_look > rounds { break }
 

@@ -5,32 +5,41 @@
 // waits come round in a circle and one of them is for room, that queue is given more. If they're
 // all for input, the loop has stalled. This is Parks's method for process networks.
 //
-// A stage whose runs are kept together waits until it has input and room for all of them.
+// A batched stage waits until it has input and room for all of its runs.
 part rehearsal
 
 import ./balance { Balanced }
+import ./batch { portion }
 import ./laps { Laps }
 import ./meaning { Order, has_schedule, is_schedule, level, then_run }
 import ./pipeline { Queue, Stage }
 import ./progress { Progress }
-import ./room { Room, Wait, portion }
+import ./room { Room, Wait }
 import ./stall { Stall }
 
 // A stage runs this many times in a row.
 pub data Step { stage: Stage, times: Int }
 
+// The queues that may be given more room than they start with.
+pub type MayGrow = any_queue | only(Size)
+
 // Gives out a schedule a step at a time, since a few lines of input can call for billions.
 pub type Scheduler { pub readonly progress: Progress, policy: Policy }
 
-pub spec fn Scheduler.together(self) -> Stage? { @policy.room.together }
+pub spec fn Scheduler.batched(self) -> Stage? { @policy.batched }
 
-// Starts with this much room. If it keeps a stage's runs together, they make one step, and that
-// stage's loops have to allow it.
-pub fn Scheduler.new(take balanced: Balanced, take room: Room) -> Scheduler {
+// Starts with this much room. The batched stage's runs make one step, so its loops have to allow
+// it.
+pub fn Scheduler.new(
+  take balanced: Balanced,
+  take room: Room,
+  batched: Stage?,
+  may_grow: MayGrow = :any_queue,
+) -> Scheduler {
   claim result.progress.balanced == balanced and result.progress.order.size == 0
-  claim result.together() == room.together
+  claim result.batched() == batched
 
-  policy = Policy(balanced, room)
+  policy = Policy(balanced, room, batched, may_grow)
   Scheduler { progress: Progress(balanced), policy }
 }
 
@@ -38,12 +47,12 @@ pub fn Scheduler.new(take balanced: Balanced, take room: Room) -> Scheduler {
 pub fn Scheduler.with_any_room(take balanced: Balanced) -> Scheduler {
   claim result.progress.balanced == balanced
 
-  Scheduler(balanced, Room.unlimited(balanced))
+  Scheduler(balanced, Room.unlimited(balanced), batched: none)
 }
 
 // Returns none when the schedule is complete. Fails with a Stall.
 pub fn Scheduler.next(edit self) -> Step? {
-  claim @progress.balanced == old @progress.balanced and @together() == old @together()
+  claim @progress.balanced == old @progress.balanced and @batched() == old @batched()
 
   claim if fails Stall { queues, .. } {
     every queue in queues { @progress.balanced.pipeline.queues.has(queue) }
@@ -57,7 +66,7 @@ pub fn Scheduler.next(edit self) -> Step? {
     step.times >= 1 and @progress.order == then_run(old @progress.order, step.stage, step.times)
   }
 
-  claim if succeeds and result is some(step) and step.stage == @together() {
+  claim if succeeds and result is some(step) and step.stage == @batched() {
     step.times == @progress.balanced.runs[step.stage]
   }
 
@@ -88,7 +97,7 @@ pub fn Scheduler.next(edit self) -> Step? {
     // It's chosen again if one of its queues has just been given more room.
     if @policy.free_stage(@progress) == stage { continue }
 
-    if stage == @policy.room.together and times != @progress.balanced.runs[stage] {
+    if stage == @policy.batched and times != @progress.balanced.runs[stage] {
       panic("a batch was split")
     }
 
@@ -106,6 +115,8 @@ proof fn runs_add_up(order: [Stage], stage: Stage, first: Int, more: Int) {
 // Laps relies on its choices depending only on the stages that are finished and on what each lacks.
 type Policy {
   room: Room,
+  batched: Stage?,
+  may_grow: MayGrow,
   goals: List<Stage>,       // the stages to finish, last first
   waits: List<Wait>,        // each waits for the stage of the next
   waiting_at: List<Size?>,  // for each stage, its position in `waits`
@@ -115,10 +126,12 @@ type Policy {
 }
 
 // Downstream stages are finished first, so that items are pulled through and don't sit in queues.
-fn Policy.new(balanced: Balanced, take room: Room) -> Policy {
+fn Policy.new(balanced: Balanced, take room: Room, batched: Stage?, may_grow: MayGrow) -> Policy {
   count = balanced.runs.size
   Policy {
     room,
+    batched,
+    may_grow,
     goals: balanced.pipeline.loop_groups().order.reversed().map(stage => Size(stage)),
     waits: [],
     waiting_at: List.filled(count, none),
@@ -144,7 +157,7 @@ fn Policy.free_stage(edit self, progress: Progress) -> Stage? {
 // Returns the stage that the last wait is for, or the next goal if nothing is waiting.
 fn Policy.awaited_stage(edit self, progress: Progress) -> Stage? {
   while @waits.last() is some(wait) {
-    if @room.shortage(progress, wait) > 0 {
+    if @room.shortage(progress, wait, @batched) > 0 {
       return queue_of(progress, wait).across_from(wait.stage)
     }
 
@@ -159,7 +172,7 @@ fn Policy.first_wait(edit self, progress: Progress, stage: Stage) -> Wait? {
   queues = progress.balanced.pipeline.queues_at[stage]
   while @cleared[stage] < queues.size {
     wait = Wait { stage, queue: queues[@cleared[stage]] }
-    if @room.shortage(progress, wait) > 0 { return wait }
+    if @room.shortage(progress, wait, @batched) > 0 { return wait }
     @cleared[stage] += 1
   }
 
@@ -193,11 +206,11 @@ fn Policy.break_circle(edit self, progress: Progress, first: Size) {
 fn Policy.growth(self, progress: Progress, wait: Wait, waiter: Wait) -> i128? {
   full = queue_of(progress, wait)
   if wait.stage == full.consumer { return none }
-  if @room.only_growing is some(only) and only != wait.queue { return none }
+  if @may_grow is :only(index) and index != wait.queue { return none }
 
-  rate = portion(queue_of(progress, waiter), wait.stage, progress.balanced, @room.together)
-  runs = (@room.shortage(progress, waiter) + rate - 1) / rate
-  @room.shortage(progress, wait) + (runs - 1) * full.produces
+  rate = portion(queue_of(progress, waiter), wait.stage, progress.balanced, @batched)
+  runs = (@room.shortage(progress, waiter, @batched) + rate - 1) / rate
+  @room.shortage(progress, wait, @batched) + (runs - 1) * full.produces
 }
 
 fn Policy.end_waits_from(edit self, first: Size) {

@@ -5,8 +5,8 @@ import ./helpers { solved }
 fn plan(text: Str, together: Str? = none) -> (Text, List<i128>) {
   balanced = solved(text)
   pipeline = balanced.pipeline
-  batch = pipeline.names.find_where(name => name == together)
-  var scheduler = Scheduler(balanced, Room.least(balanced, batch)), words = List<Text>()
+  batched = pipeline.names.find_where(name => name == together)
+  var scheduler = Scheduler(balanced, Room.least(balanced, batched), batched), words = List<Text>()
   while scheduler.next() is some(step) {
     name = pipeline.names[step.stage]
     words.push(if step.times == 1 { name } else { "{step.times}{name}" })
@@ -81,8 +81,8 @@ test "the largest runs, rates and starting items don't stop a schedule" (seed: u
 
   balanced = solved(text)
   batches: [Stage?; 2] = [none, Size(rng.below(balanced.runs.size))]
-  for together in batches {
-    var scheduler = Scheduler(balanced, Room.least(balanced, together))
+  for batched in batches {
+    var scheduler = Scheduler(balanced, Room.least(balanced, batched), batched)
     for _ in 0..100 {
       expect scheduler.next() is not none or scheduler.progress.is_finished()
     }

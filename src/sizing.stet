@@ -13,39 +13,38 @@ import ./schedule { Rehearsal, Scheduler }
 fn step_limit(queues: Int) -> Int { 50_000_000 / max(queues, 50) }
 
 // Returns the room to start the schedule with. The pipeline has to have one, with any batch.
-pub fn room_for(balanced: Balanced, together: Stage?) -> Room {
-  claim result.together == together
-
-  least = Room.least(balanced, together)
-  sizes = better_sizes(balanced, least, step_limit(least.sizes.size)) else return least
-  Room { sizes, together }
+pub fn room_for(balanced: Balanced, batched: Stage?) -> Room {
+  least = Room.least(balanced, batched)
+  sizes = better_sizes(balanced, batched, least, step_limit(least.sizes.size)) else return least
+  Room { sizes }
 }
 
 // Returns none if the first try should stand, since it's already good or the limit was reached.
-fn better_sizes(balanced: Balanced, least: Room, limit: Int) -> List<i128>? {
+fn better_sizes(balanced: Balanced, batched: Stage?, least: Room, limit: Int) -> List<i128>? {
   var budget = limit
-  first = try rehearse(balanced, least, edit budget)
+  first = try rehearse(Scheduler(balanced, least, batched), edit budget)
   if first.peaks == least.sizes { return none }
 
-  var room = Room { ..least, sizes: first.peaks }
+  var room = Room { sizes: first.peaks }
 
   // A queue that grows alone only does so when no order could go on, so it ends at its least.
   // Lowering the later ones can't let it go lower still.
   for index, size in least.sizes {
     if room.sizes[index] == size { continue }
 
-    var trial = Room { ..room, only_growing: index }
+    var trial = copy room
     trial.sizes[index] = size
-    room.sizes[index] = (try rehearse(balanced, trial, edit budget)).peaks[index]
+    scheduler = Scheduler(balanced, trial, batched, may_grow: :only(index))
+    room.sizes[index] = (try rehearse(scheduler, edit budget)).peaks[index]
   }
 
   if room.sizes == first.peaks {
-    again = try rehearse(balanced, least, edit budget, printed: room)
+    again = try rehearse(Scheduler(balanced, least, batched), edit budget, printed: (room, batched))
     if not again.stops_short { return none }
   }
 
   // A smaller queue could turn a few steps into trillions, so the steps that it adds count too.
-  better = try rehearse(balanced, room, edit budget)
+  better = try rehearse(Scheduler(balanced, room, batched), edit budget)
   if better.steps - first.steps > budget { none } else { room.sizes }
 }
 
@@ -57,14 +56,20 @@ data Outcome {
 
 // Goes through a schedule without printing it. Returns none if it takes more steps than the budget,
 // of which skipped steps take nothing.
-fn rehearse(balanced: Balanced, room: Room, edit budget: Int, printed: Room? = none) -> Outcome? {
-  if budget < balanced.runs.size { return none }
+fn rehearse(
+  take scheduler: Scheduler,
+  edit budget: Int,
+  printed: (Room, Stage?)? = none,
+) -> Outcome? {
+  if budget < scheduler.progress.balanced.runs.size { return none }
 
-  var rehearsal = Rehearsal(Scheduler(balanced, room)), stops_short = false
+  var rehearsal = Rehearsal(scheduler), stops_short = false
   loop {
     // A lap that's skipped has no more input and no more room than the one that it repeats.
     has_moved = rehearsal.advance_watching((step, progress) => {
-      if printed is some(sizes) and sizes.lets_run(progress, step.stage) { stops_short = true }
+      if printed is some((room, batched)) and room.lets_run(progress, step.stage, batched) {
+        stops_short = true
+      }
     }) catch _ {
       panic("a pipeline stalled with room that it fits in")
     }

@@ -4,22 +4,24 @@ import ./model
 import ./samples
 
 // The steps and the sizes of the schedule that starts with this room.
-fn outcome(balanced: Balanced, room: Room) -> Outcome {
+fn outcome(balanced: Balanced, room: Room, batched: Stage? = none) -> Outcome {
   var budget = 100_000
-  rehearse(balanced, room, edit budget) else panic("it's short, or it repeats")
+  rehearse(Scheduler(balanced, room, batched), edit budget) else panic("it's short, or it repeats")
 }
 
 test "no size is larger than in the first try" (seed: u64) {
   var rng = random.new(seed)
   balanced = solved(model.input_for(samples.bypasses(edit rng).0))
   batches: [Stage?; 2] = [none, Size(rng.below(balanced.runs.size))]
-  for together in batches {
-    first = outcome(balanced, Room.least(balanced, together))
-    for index, size in outcome(balanced, room_for(balanced, together)).peaks {
+  for batched in batches {
+    first = outcome(balanced, Room.least(balanced, batched), batched)
+    for index, size in outcome(balanced, room_for(balanced, batched), batched).peaks {
       expect size <= first.peaks[index]
     }
   }
 }
+
+const detect: Stage = 1
 
 // Line 4 only needs one place, if `left`, `right` and `log` take turns `n` times.
 fn bypassed_batch(n: Int) -> (Balanced, Room) {
@@ -32,19 +34,19 @@ fn bypassed_batch(n: Int) -> (Balanced, Room) {
     imu {n} -> 1 detect start {n + 1}
     """)
 
-  (balanced, Room.least(balanced, Size(1)))
+  (balanced, Room.least(balanced, detect))
 }
 
 test "the first try stands once the limit is reached" {
   (balanced, least) = bypassed_batch(3)
-  expect better_sizes(balanced, least, 100) == [3, 2, 9, 1, 3, 7]
-  expect better_sizes(balanced, least, each(0..25)) is none
+  expect better_sizes(balanced, detect, least, 100) == [3, 2, 9, 1, 3, 7]
+  expect better_sizes(balanced, detect, least, each(0..25)) is none
 }
 
 test "steps that repeat are free, unless a smaller size adds them to the schedule" {
   (balanced, least) = bypassed_batch(1_000_000_000)
-  expect better_sizes(balanced, least, 1_000_000) is none
-  expect better_sizes(balanced, least, 1_000_001_000) is some(sizes) and sizes[3] == 1
+  expect better_sizes(balanced, detect, least, 1_000_000) is none
+  expect better_sizes(balanced, detect, least, 1_000_001_000) is some(sizes) and sizes[3] == 1
 }
 
 test "a first try that wastes nothing stands, though a queue grew in it" {
