@@ -1,84 +1,100 @@
 // Works out the queues' sizes before the schedule is printed.
 //
-// The scheduler grows whichever queue is cheapest at the moment, and a later growth can make that
-// needless. It also cuts its steps to the room that there is so far. So its schedule is only a
-// first try. The sizes are then lowered one by one, and the schedule that's printed has them from
+// The first schedule starts with the least room. The scheduler grows whichever queue is cheapest at
+// the moment, and a later growth can make that needless. It also cuts its steps to the room that
+// there is so far. So the sizes are then lowered one by one, and a better schedule has them from
 // the start.
 import ./balance { Balanced }
 import ./pipeline { Stage }
+import ./progress { Progress }
 import ./room { Room }
-import ./schedule { Rehearsal, Scheduler }
+import ./schedule { MayGrow, Rehearsal, Scheduler, Step }
 
 // README.md gives this limit. A step may visit every queue, so a large pipeline gets fewer.
 fn step_limit(queues: Int) -> Int { 50_000_000 / max(queues, 50) }
 
+type OutOfSteps {}
+
 // Returns the room to start the schedule with. The pipeline has to have one, with any batch.
 pub fn room_for(balanced: Balanced, batched: Stage?) -> Room {
   least = Room.least(balanced, batched)
-  sizes = better_sizes(balanced, batched, least, step_limit(least.sizes.size)) else return least
-  Room { sizes }
+  var sizer = Sizer { balanced, batched, steps_left: step_limit(least.sizes.size) }
+
+  // Past the limit, the first schedule stands.
+  sizer.best_room(least) catch OutOfSteps(_) { least }
 }
 
-// Returns none if the first try should stand, since it's already good or the limit was reached.
-fn better_sizes(balanced: Balanced, batched: Stage?, least: Room, limit: Int) -> List<i128>? {
-  var budget = limit
-  first = try rehearse(Scheduler(balanced, least, batched), edit budget)
-  if first.peaks == least.sizes { return none }
+// All of its rehearsals share one budget. Each method fails with OutOfSteps once that's spent.
+type Sizer { balanced: read Balanced, batched: Stage?, steps_left: Int }
 
-  var room = Room { sizes: first.peaks }
+// A whole schedule's sizes and length.
+data Outcome { peaks: List<i128>, steps: i128 }
 
-  // A queue that grows alone only does so when no order could go on, so it ends at its least.
-  // Lowering the later ones can't let it go lower still.
+// Returns `least` itself if the first schedule wastes nothing.
+fn Sizer.best_room(edit self, least: Room) -> Room {
+  first = @outcome(least)
+  if first.peaks == least.sizes { return least }
+
+  room = @lowered(first.peaks, least)
+  if room.sizes == first.peaks and not @stops_short(least, room) { return least }
+
+  // A smaller queue could turn a few steps into trillions, so the steps that it adds count too.
+  better = @outcome(room)
+  if better.steps - first.steps > @steps_left { fail OutOfSteps {} }
+  room
+}
+
+// A queue that grows alone only does so when no order could go on, so it ends at its least.
+// Lowering the later ones can't let it go lower still.
+fn Sizer.lowered(edit self, sizes: [i128], least: Room) -> Room {
+  var room = Room { sizes }
   for index, size in least.sizes {
     if room.sizes[index] == size { continue }
 
-    var trial = copy room
-    trial.sizes[index] = size
-    scheduler = Scheduler(balanced, trial, batched, may_grow: :only(index))
-    room.sizes[index] = (try rehearse(scheduler, edit budget)).peaks[index]
+    room.sizes[index] = size
+    room.sizes[index] = @outcome(room, may_grow: :only(index)).peaks[index]
   }
 
-  if room.sizes == first.peaks {
-    again = try rehearse(Scheduler(balanced, least, batched), edit budget, printed: (room, batched))
-    if not again.stops_short { return none }
-  }
-
-  // A smaller queue could turn a few steps into trillions, so the steps that it adds count too.
-  better = try rehearse(Scheduler(balanced, room, batched), edit budget)
-  if better.steps - first.steps > budget { none } else { room.sizes }
+  room
 }
 
-data Outcome {
-  peaks: List<i128>,
-  steps: i128,
-  stops_short: Bool,  // whether some step could have gone on, within the sizes to be printed
+// Returns whether the schedule that starts with `start` has a step that could have gone on, within
+// the `printed` sizes.
+fn Sizer.stops_short(edit self, start: Room, printed: Room) -> Bool {
+  batched = @batched
+  var could_go_on = false
+
+  // A lap that's skipped has no more input and no more room than the one that it repeats.
+  _ = @rehearse(start, :any_queue, (step, progress) => {
+    if printed.lets_run(progress, step.stage, batched) { could_go_on = true }
+  })
+
+  could_go_on
 }
 
-// Goes through a schedule without printing it. Returns none if it takes more steps than the budget,
-// of which skipped steps take nothing.
-fn rehearse(
-  take scheduler: Scheduler,
-  edit budget: Int,
-  printed: (Room, Stage?)? = none,
-) -> Outcome? {
-  if budget < scheduler.progress.balanced.runs.size { return none }
+fn Sizer.outcome(edit self, start: Room, may_grow: MayGrow = :any_queue) -> Outcome {
+  finished = @rehearse(start, may_grow, (_, _) => {})
+  Outcome { peaks: finished.scheduler.progress.peaks, steps: finished.steps_covered() }
+}
 
-  var rehearsal = Rehearsal(scheduler), stops_short = false
+// Goes through a whole schedule, and takes the steps that it played from the budget.
+fn Sizer.rehearse(
+  edit self,
+  start: Room,
+  may_grow: MayGrow,
+  watch: fn(Step, Progress),
+) -> Rehearsal {
+  // Each stage takes a step at least.
+  if @steps_left < @balanced.runs.size { fail OutOfSteps {} }
+
+  var rehearsal = Rehearsal(Scheduler(@balanced, start, @batched, may_grow))
   loop {
-    // A lap that's skipped has no more input and no more room than the one that it repeats.
-    has_moved = rehearsal.advance_watching((step, progress) => {
-      if printed is some((room, batched)) and room.lets_run(progress, step.stage, batched) {
-        stops_short = true
-      }
-    }) catch _ {
+    has_moved = rehearsal.advance_watching(watch) catch _ {
       panic("a pipeline stalled with room that it fits in")
     }
 
-    if not has_moved { break }
-    if budget == 0 { return none }
-    budget -= 1
+    if not has_moved { return rehearsal }
+    if @steps_left == 0 { fail OutOfSteps {} }
+    @steps_left -= 1
   }
-
-  peaks = rehearsal.scheduler.progress.peaks
-  Outcome { peaks, steps: rehearsal.steps_covered(), stops_short }
 }

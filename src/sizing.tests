@@ -5,11 +5,11 @@ import ./samples
 
 // The steps and the sizes of the schedule that starts with this room.
 fn outcome(balanced: Balanced, room: Room, batched: Stage? = none) -> Outcome {
-  var budget = 100_000
-  rehearse(Scheduler(balanced, room, batched), edit budget) else panic("it's short, or it repeats")
+  var sizer = Sizer { balanced, batched, steps_left: 100_000 }
+  sizer.outcome(room)
 }
 
-test "no size is larger than in the first try" (seed: u64) {
+test "no size is larger than in the first schedule" (seed: u64) {
   var rng = random.new(seed)
   balanced = solved(model.input_for(samples.bypasses(edit rng).0))
   batches: [Stage?; 2] = [none, Size(rng.below(balanced.runs.size))]
@@ -24,8 +24,8 @@ test "no size is larger than in the first try" (seed: u64) {
 const detect: Stage = 1
 
 // Line 4 only needs one place, if `left`, `right` and `log` take turns `n` times.
-fn bypassed_batch(n: Int) -> (Balanced, Room) {
-  balanced = solved("""
+fn bypassed_batch(n: Int) -> Balanced {
+  solved("""
     left 1 -> 1 detect
     right 2 -> 2 log
     imu {3 * n} -> 3 log
@@ -33,23 +33,30 @@ fn bypassed_batch(n: Int) -> (Balanced, Room) {
     right 1 -> 1 detect
     imu {n} -> 1 detect start {n + 1}
     """)
-
-  (balanced, Room.least(balanced, detect))
 }
 
-test "the first try stands once the limit is reached" {
-  (balanced, least) = bypassed_batch(3)
-  expect better_sizes(balanced, detect, least, 100) == [3, 2, 9, 1, 3, 7]
-  expect better_sizes(balanced, detect, least, each(0..25)) is none
+fn sizes_beside_batch(n: Int, limit: Int) -> List<i128> {
+  balanced = bypassed_batch(n)
+  var sizer = Sizer { balanced, batched: detect, steps_left: limit }
+  sizer.best_room(Room.least(balanced, detect)).sizes
+}
+
+test "the search stops once the limit is reached" {
+  expect sizes_beside_batch(3, limit: 100) == [3, 2, 9, 1, 3, 7]
+  expect sizes_beside_batch(3, limit: each(0..25)) fails OutOfSteps {}
+}
+
+test "past the limit, the first schedule stands" {
+  balanced = bypassed_batch(1_000_000_000)
+  expect room_for(balanced, detect) == Room.least(balanced, detect)
 }
 
 test "steps that repeat are free, unless a smaller size adds them to the schedule" {
-  (balanced, least) = bypassed_batch(1_000_000_000)
-  expect better_sizes(balanced, detect, least, 1_000_000) is none
-  expect better_sizes(balanced, detect, least, 1_000_001_000) is some(sizes) and sizes[3] == 1
+  expect sizes_beside_batch(1_000_000_000, limit: 1_000_000) fails OutOfSteps {}
+  expect sizes_beside_batch(1_000_000_000, limit: 1_000_001_000)[3] == 1
 }
 
-test "a first try that wastes nothing stands, though a queue grew in it" {
+test "a first schedule that wastes nothing stands, though a queue grew in it" {
   balanced = solved("a 1 -> 4 b\nb 4 -> 1 c\na 1 -> 1 c")
   least = Room.least(balanced, none)
   expect outcome(balanced, least).peaks != least.sizes and room_for(balanced, none) == least
@@ -59,5 +66,5 @@ test "a trillion steps that repeat are within the limit" {
   n = 1_000_000_000_000
   balanced = solved("cam 1 -> 1 blend\ncam 1 -> {2 * n} stats\nstats {2 * n} -> 1 blend start {n}")
   expect outcome(balanced, room_for(balanced, none))
-    == Outcome { peaks: [n, 2 * n, 2 * n], steps: 5, stops_short: false }
+    == Outcome { peaks: [n, 2 * n, 2 * n], steps: 5 }
 }
