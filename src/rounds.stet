@@ -1,5 +1,4 @@
-// Looks for a stall by giving every stage a turn. The scheduler stays with one stage's needs until
-// they're met, so a long loop can keep it from ever trying another that stalls at once.
+// Looks for a stall by giving every stage a turn. src/stall_search.stet says when, and why.
 import ./balance { Balanced }
 import ./laps { Laps }
 import ./pipeline { Pipeline }

@@ -7,8 +7,8 @@ import ./draft { Draft, spares_earlier }
 import ./meaning { Order, has_schedule, is_schedule, never_starves }
 import ./pipeline { Count, Pipeline, Queue, Stage }
 import ./repeats
-import ./schedule { Scheduler }
 import ./stall { Stall }
+import ./stall_search
 import ./verdict { Runnable }
 
 // More items never cause a stall, so while one start is chosen, the later ones stay at their
@@ -64,7 +64,7 @@ fn fewest_items(queues: [Queue], cluster: [Size], index: Size, low: Count) -> Co
   // Many queues need no more than their lowest. But far too few items can circle a loop trillions
   // of times before it stalls, so this try is brief, and the search comes down from above.
   trial.set_start(at, low)
-  if finishes_soon(trial) { return low }
+  if stall_search.finishes_soon(trial) { return low }
 
   while least < enough {
     invariant enough <= queues[index].start
@@ -76,7 +76,7 @@ fn fewest_items(queues: [Queue], cluster: [Size], index: Size, low: Count) -> Co
 
     guess = least + (enough - least) / 2
     trial.set_start(at, guess)
-    if verdict.stall_in_loops(copy trial) is some(found) {
+    if stall_search.any_stall(copy trial) is some(found) {
       proof stall_shows_need(queues, cluster, stages, trial.pipeline.queues, at, found)
       least = guess + 1
     } else {
@@ -85,18 +85,6 @@ fn fewest_items(queues: [Queue], cluster: [Size], index: Size, low: Count) -> Co
   }
 
   least
-}
-
-// Returns whether a few steps for each stage make a whole schedule. If not, there may still be one.
-fn finishes_soon(take loops: Balanced) -> Bool {
-  most_steps = 8 * loops.runs.size
-  var scheduler = Scheduler.with_any_room(loops)
-  for _ in 0..most_steps {
-    step = scheduler.next() catch _ { return false }
-    if step is none { return true }
-  }
-
-  false
 }
 
 // Returns a pipeline of just these queues, with their stages numbered afresh and left unnamed, and

@@ -9,13 +9,8 @@ import ./meaning {
 }
 import ./pipeline { Pipeline }
 import ./rates { Mismatch }
-import ./rings
-import ./rounds
-import ./schedule { Rehearsal, Scheduler }
 import ./stall { Stall }
-
-// The steps that may go into choosing which loop to report, once it's known that one stalls.
-const report_patience = 10_000_000
+import ./stall_search
 
 // A pipeline that can be scheduled. Only one of these can be printed.
 pub type Runnable { pub readonly balanced: Balanced }
@@ -97,7 +92,7 @@ fn find_stall(balanced: Balanced) -> Stall? {
     panic("a part of a balanced pipeline couldn't be balanced")
   }
 
-  if stall_in_loops(loops, report_patience) is some(found) { return found }
+  if stall_search.stall_to_report(loops) is some(found) { return found }
 
   prove every order: Order {
     if is_schedule(only_loops, order.stages) { has_schedule(balanced.pipeline) }
@@ -106,55 +101,4 @@ fn find_stall(balanced: Balanced) -> Stall? {
   }
 
   none
-}
-
-// Plays a pipeline through its whole schedule, so it's for one whose queues are all on loops.
-//
-// If several loops stall, it returns the one that would be met first if no step were skipped,
-// unless telling which takes more work than `patience` steps.
-pub fn stall_in_loops(take loops: Balanced, patience: Int = 0) -> Stall? {
-  claim if result is some(found) {
-    every queue in found.queues { (old loops).pipeline.queues.has(queue) }
-  }
-
-  claim if result is none { has_schedule((old loops).pipeline) }
-
-  // Whenever the steps have doubled, a fraction of their work goes to giving every stage a turn,
-  // and another to trying each ring by itself.
-  spacing = steps_per_round(loops.pipeline)
-  spec pipeline = loops.pipeline
-  var rehearsal = Rehearsal(Scheduler.with_any_room(loops)), round_count = 1
-  loop {
-    invariant rehearsal.scheduler.progress.balanced.pipeline == pipeline
-
-    has_moved = rehearsal.advance() catch found {
-      return earlier_stall(rehearsal, patience) else found
-    }
-
-    if not has_moved { return none }
-
-    steps = rehearsal.steps_played
-    if steps == round_count * spacing {
-      if rounds.stall_within(rehearsal.scheduler.progress.balanced, round_count) is some(found) {
-        return found
-      }
-
-      match rings.try_each(rehearsal.scheduler.progress.balanced, steps / 4) {
-        :clear => return none
-        :stalled(found) if steps >= patience => return earlier_stall(rehearsal, patience) else found
-        :stalled(_) | :gave_up => {}
-      }
-
-      round_count *= 2
-    }
-  }
-}
-
-fn steps_per_round(pipeline: Pipeline) -> Int { 8 * pipeline.size() }
-
-// The steps that were skipped have earned rounds too. Returns the stall that those would have met.
-fn earlier_stall(rehearsal: Rehearsal, patience: Int) -> Stall? {
-  loops = rehearsal.scheduler.progress.balanced
-  earned = Int(rehearsal.steps_covered() / steps_per_round(loops.pipeline))
-  rounds.stall_within(loops, earned, most_played: patience / loops.pipeline.size())
 }
