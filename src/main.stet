@@ -10,6 +10,7 @@ import ./printout
 import ./report
 import ./starts
 import ./verdict { Runnable }
+import ./writer
 
 // Finds how often each stage of a pipeline must run, a repeating schedule, and each queue's size.
 //
@@ -154,7 +155,7 @@ fn main() -> u8 {
       io.write_stdout(fill.filled(input, draft, runnable.balanced.pipeline))
     } else {
       if together is some(stage) { together = check_batch(draft, runnable, stage) }
-      report.write_answer(draft, runnable, together)
+      writer.write_answer(draft, runnable, together)
     }
   } catch e {
     if e.reason is :closed { return Exit.reader_left.code }

@@ -1,4 +1,4 @@
-// What it means for the output to be right. These terms share no code with src/report.stet.
+// What it means for the output to be right. These terms share no code with src/layout.stet.
 import unicode { Align }
 import ./draft { Draft }
 import ./meaning { is_schedule, is_smallest, is_solution, never_overfills, reaches, then_run }

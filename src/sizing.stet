@@ -5,6 +5,7 @@
 // there is so far. So the sizes are then lowered one by one, and a better schedule has them from
 // the start.
 import ./balance { Balanced }
+import ./meaning { has_schedule }
 import ./pipeline { Stage }
 import ./progress { Progress }
 import ./room { Room }
@@ -17,6 +18,8 @@ type OutOfSteps {}
 
 // Returns the room to start the schedule with. The pipeline has to have one, with any batch.
 pub fn room_for(balanced: Balanced, batched: Stage?) -> Room {
+  claim if has_schedule(balanced.pipeline) { Scheduler.next never failed }
+
   least = Room.least(balanced, batched)
   var sizer = Sizer { balanced, batched, steps_left: step_limit(least.sizes.size) }
 
@@ -47,6 +50,8 @@ fn Sizer.best_room(edit self, least: Room) -> Room {
 // A queue that grows alone only does so when no order could go on, so it ends at its least.
 // Lowering the later ones can't let it go lower still.
 fn Sizer.lowered(edit self, sizes: [i128], least: Room) -> Room {
+  claim if has_schedule(@balanced.pipeline) { Scheduler.next never failed }
+
   var room = Room { sizes }
   for index, size in least.sizes {
     if room.sizes[index] == size { continue }
@@ -84,6 +89,8 @@ fn Sizer.rehearse(
   may_grow: MayGrow,
   watch: fn(Step, Progress),
 ) -> Rehearsal {
+  claim if has_schedule(@balanced.pipeline) { Scheduler.next never failed }
+
   // Each stage takes a step at least.
   if @steps_left < @balanced.runs.size { fail OutOfSteps {} }
 
