@@ -62,7 +62,8 @@ fn read_input(file: cli.FileOrDash?) -> List<u8> { io.reader_or_stdin(file?.path
 
 // Returns the stage if its runs can come in a row. If they can't, the pipeline still has a schedule
 // and has to get one, so this only warns.
-fn check_batch(draft: Draft, runnable: Runnable, stage: Stage) -> Stage? {
+fn grant_batch(draft: Draft, runnable: Runnable, requested: Stage?) -> Stage? {
+  stage = try requested
   found = batch.shortfall(runnable.balanced, stage) else return stage
   can_raise = batch.open_starts_could_help(draft, runnable.balanced, stage)
   io.print_error("balance: {report.no_batch(draft, found, can_raise)}")
@@ -136,10 +137,10 @@ fn main() -> u8 {
   options = cli.read<Options>("balance", reject_repeats: true) catch e { return cli.report(e) }
   input = read_input(options.file) catch e { return complain(:bad_input, "{e}") }
   draft = parse.draft_from(input) catch e { return complain(:bad_input, e.message()) }
-  var together: Stage? = none
-  if options.together is some(name) {
-    together = draft.highest.names.find(name)
-    if together is none { return complain(:bad_input, report.unknown_stage(name)) }
+  requested: Stage? = if options.together is some(name) {
+    draft.highest.names.find(name) else return complain(:bad_input, report.unknown_stage(name))
+  } else {
+    none
   }
 
   proof highest_decides(draft)
@@ -154,8 +155,8 @@ fn main() -> u8 {
     if options.is_filling() {
       io.write_stdout(fill.filled(input, draft, runnable.balanced.pipeline))
     } else {
-      if together is some(stage) { together = check_batch(draft, runnable, stage) }
-      writer.write_answer(draft, runnable, together)
+      granted = grant_batch(draft, runnable, requested)
+      writer.write_answer(draft, runnable, granted)
     }
   } catch e {
     if e.reason is :closed { return Exit.reader_left.code }
