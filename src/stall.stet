@@ -1,4 +1,6 @@
 // A loop of stages, each of which is waiting for items from the one before it.
+part proofs/stall
+
 import ./meaning { Order, has_schedule, is_schedule, never_starves }
 import ./pipeline { Count, Pipeline, Queue, Stage }
 import ./repeats
@@ -36,35 +38,5 @@ pub spec fn is_stuck(queues: [Queue], done: [Count]) -> Bool {
       and queue.start + queue.produces * done[queue.producer]
         < queue.consumes * (done[queue.consumer] + 1)
       and any other in queues { other.consumer == queue.producer }
-  }
-}
-
-// Whatever the order, a stage of the loop can't run more often than it had without starving.
-pub proof fn no_order_gets_further(stall: Stall, order: [Stage]) {
-  require every queue in stall.queues { never_starves(queue, order) }
-  claim every queue in stall.queues { order.count_of(queue.consumer) <= stall.done[queue.consumer] }
-
-  if order.size > 0 {
-    before = order[..order.size - 1]
-    no_order_gets_further(stall, before)
-
-    // No producer has got further, so no queue has the items for its consumer to be the first.
-    prove every queue in stall.queues {
-      before.count_of(queue.producer) <= stall.done[queue.producer]
-    }
-  }
-}
-
-// Repeating a schedule would take every stage past the point where it's stuck.
-pub proof fn rules_out_a_schedule(stall: Stall, pipeline: Pipeline) {
-  require every queue in stall.queues { pipeline.queues.has(queue) }
-  claim not has_schedule(pipeline)
-
-  prove every order: Order { not is_schedule(pipeline, order.stages) } by {
-    if is_schedule(pipeline, order.stages) {
-      times = stall.done[stall.queues[0].consumer] + 1
-      repeats.schedule_repeats(pipeline, order.stages, times)
-      no_order_gets_further(stall, repeats.repeated(order.stages, times))
-    }
   }
 }

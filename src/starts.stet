@@ -4,10 +4,9 @@ part proofs/starts
 import ./balance { Balanced }
 import ./clusters { Clusters }
 import ./draft { Draft, spares_earlier }
-import ./meaning { Order, has_schedule, is_schedule, never_starves }
+import ./meaning { has_schedule }
 import ./pipeline { Count, Pipeline, Queue, Stage }
-import ./repeats
-import ./stall { Stall }
+import ./stall { Stall, is_copy, rules_out_like_loops }
 import ./stall_search
 import ./verdict { Runnable }
 

@@ -44,27 +44,10 @@ proof fn next_choice_is_best(draft: Draft, chosen: [Queue], index: Size, start: 
   claim is_best_so_far(draft, next, index + 1)
 }
 
-// `copied` is the queue with its stages renumbered, and `stages` gives their old numbers.
-spec fn is_copy(copied: Queue, queue: Queue, stages: [Stage]) -> Bool {
-  copied.producer < stages.size
-    and copied.consumer < stages.size
-    and stages[copied.producer] == queue.producer
-    and stages[copied.consumer] == queue.consumer
-    and copied.produces == queue.produces
-    and copied.consumes == queue.consumes
-}
-
 // Each of `copies` has the stages and the rates of the queue that `indexes` names.
 spec fn are_copies(copies: [Queue], queues: [Queue], indexes: [Size], stages: [Stage]) -> Bool {
   copies.size == indexes.size and every at, index in indexes {
     index < queues.size and is_copy(copies[at], queues[index], stages)
-  }
-}
-
-// The queues have a loop like the stalled one, which starts with no more items.
-spec fn has_loop_like(queues: [Queue], stall: Stall, stages: [Stage]) -> Bool {
-  every stuck in stall.queues {
-    any queue in queues { is_copy(stuck, queue, stages) and queue.start <= stuck.start }
   }
 }
 
@@ -87,43 +70,6 @@ proof fn stall_shows_need(
       not has_schedule(other)
     }
   } by {
-    like_loop_stalls(other, stall, stages)
-  }
-}
-
-// Repeating a schedule would take every stage past the point where its copy is stuck.
-proof fn like_loop_stalls(pipeline: Pipeline, stall: Stall, stages: [Stage]) {
-  require has_loop_like(pipeline.queues, stall, stages)
-  claim not has_schedule(pipeline)
-
-  prove every order: Order { not is_schedule(pipeline, order.stages) } by {
-    if is_schedule(pipeline, order.stages) {
-      times = stall.done[stall.queues[0].consumer] + 1
-      repeats.schedule_repeats(pipeline, order.stages, times)
-      like_loop_gets_no_further(
-        pipeline.queues,
-        stall,
-        stages,
-        repeats.repeated(order.stages, times),
-      )
-    }
-  }
-}
-
-proof fn like_loop_gets_no_further(queues: [Queue], stall: Stall, stages: [Stage], order: [Stage]) {
-  require has_loop_like(queues, stall, stages)
-  require every queue in queues { never_starves(queue, order) }
-  claim every stuck in stall.queues {
-    order.count_of(stages[stuck.consumer]) <= stall.done[stuck.consumer]
-  }
-
-  if order.size > 0 {
-    before = order[..order.size - 1]
-    like_loop_gets_no_further(queues, stall, stages, before)
-
-    // No producer has got further, so no queue has the items for its consumer to be the first.
-    prove every stuck in stall.queues {
-      before.count_of(stages[stuck.producer]) <= stall.done[stuck.producer]
-    }
+    rules_out_like_loops(stall, other, stages)
   }
 }
