@@ -6,11 +6,10 @@ part proofs/batch
 
 import ./balance { Balanced }
 import ./draft { Draft }
-import ./meaning {
-  Order, RunCounts, can_run_together, is_schedule, is_solution, is_together, level, never_starves,
-}
+import ./meaning { Order, can_run_together, is_schedule, is_together, level, never_starves }
 import ./pipeline { Count, Pipeline, Queue, Stage }
 import ./progress { never_negative }
+import ./proofs/schedules
 
 // Before its consumer's first run, the queue can't gather all that the batch would take.
 pub data Shortfall { queue: Queue, gathered: i128, needed: i128 }

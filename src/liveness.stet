@@ -8,7 +8,7 @@
 import ./balance { Balanced }
 import ./meaning { Order, RunCounts, balances, has_schedule, is_schedule, level, never_starves }
 import ./pipeline { Pipeline, Queue, Stage }
-import ./repeats
+import ./proofs/schedules
 
 pub proof fn loops_decide(balanced: Balanced, ranks: [u32], loops: Pipeline, order: [Stage]) {
   require has_loops(balanced.pipeline, ranks, loops), is_schedule(loops, order)
@@ -103,8 +103,8 @@ proof fn some_stage_can_run(partial: Partial, loops: Pipeline, order: [Stage], u
     some_stage_can_run(partial, loops, order, stage)
   } else {
     times = partial.order.count_of(unfinished) + 1
-    repeats.schedule_repeats(loops, order, times)
-    follow(partial, rank, repeats.repeated(order, times), 0)
+    schedules.can_be_repeated(loops, order, times)
+    follow(partial, rank, schedules.repeated(order, times), 0)
   }
 }
 

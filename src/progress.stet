@@ -5,7 +5,7 @@ part proofs/progress
 import ./balance { Balanced }
 import ./meaning { level, never_overfills, never_starves, reaches, then_run }
 import ./pipeline { Count, Pipeline, Queue, Stage }
-import ./repeats { repeated }
+import ./proofs/schedules { repeated }
 
 // An earlier point in the order, and how often each stage had run by then.
 pub type Mark { done: List<Count>, order: ProofOnly<List<Stage>> }

@@ -3,7 +3,7 @@ part proofs/stall
 
 import ./meaning { Order, has_schedule, is_schedule, never_starves }
 import ./pipeline { Count, Pipeline, Queue, Stage }
-import ./repeats
+import ./proofs/schedules
 
 pub type Stall {
   pub readonly queues: List<Queue>,  // in the order that items flow

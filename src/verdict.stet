@@ -8,6 +8,7 @@ import ./meaning {
   rates_match, solves,
 }
 import ./pipeline { Pipeline }
+import ./proofs/schedules
 import ./rates { Mismatch }
 import ./stall { Stall }
 import ./stall_search

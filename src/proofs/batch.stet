@@ -48,13 +48,12 @@ proof fn rules_out_a_batch(balanced: Balanced, queue: Queue, limit: Count) {
   }
 }
 
-// How often a schedule runs each stage is a solution, and no solution is below the balanced one.
+// No solution is below the balanced one.
 proof fn runs_at_least(balanced: Balanced, order: [Stage], stage: Stage) {
   require is_schedule(balanced.pipeline, order), stage < balanced.runs.size
   claim order.count_of(stage) >= balanced.runs[stage]
 
-  counts = RunCounts { runs: range_list(0, balanced.runs.size).map(other => order.count_of(other)) }
-  prove is_solution(balanced.pipeline, counts.runs)
+  schedules.counts_are_a_solution(balanced.pipeline, order)
 }
 
 // The producer doesn't run during the batch, so it's within its limit until the batch ends.

@@ -47,8 +47,8 @@ pub proof fn rules_out_like_loops(stall: Stall, pipeline: Pipeline, stages: [Sta
   prove every order: Order { not is_schedule(pipeline, order.stages) } by {
     if is_schedule(pipeline, order.stages) {
       times = stall.done[stall.queues[0].consumer] + 1
-      repeats.schedule_repeats(pipeline, order.stages, times)
-      repeated = repeats.repeated(order.stages, times)
+      schedules.can_be_repeated(pipeline, order.stages, times)
+      repeated = schedules.repeated(order.stages, times)
       like_loop_gets_no_further(stall, pipeline.queues, stages, repeated)
     }
   }
