@@ -7,9 +7,9 @@ part proofs/rings
 
 import ./balance { Balanced }
 import ./divisors
-import ./liveness { is_jam, is_short }
 import ./meaning { RunCounts, balances, has_schedule }
 import ./pipeline { Count, Queue, Stage }
+import ./proofs/jams { is_jam, is_short, jams_decide }
 import ./stall { Stall }
 
 pub type Finding = clear | stalled(Stall) | gave_up
@@ -33,7 +33,7 @@ pub fn try_each(balanced: Balanced, budget: Int) -> Finding {
     if finding is not :clear { return finding }
   }
 
-  proof liveness.jams_decide(balanced)
+  proof jams_decide(balanced)
   :clear
 }
 

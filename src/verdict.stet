@@ -2,12 +2,12 @@
 part proofs/verdict
 
 import ./balance { Balanced, Runs }
-import ./liveness
 import ./meaning {
   Order, RunCounts, has_schedule, is_schedule, is_solution, needs_too_many_runs, never_starves,
   rates_match, solves,
 }
 import ./pipeline { Pipeline }
+import ./proofs/loops { loops_decide }
 import ./proofs/schedules
 import ./rates { Mismatch }
 import ./stall { Stall }
@@ -98,7 +98,7 @@ fn find_stall(balanced: Balanced) -> Stall? {
   prove every order: Order {
     if is_schedule(only_loops, order.stages) { has_schedule(balanced.pipeline) }
   } by {
-    liveness.loops_decide(balanced, ranks, only_loops, order.stages)
+    loops_decide(balanced, ranks, only_loops, order.stages)
   }
 
   none
