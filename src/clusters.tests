@@ -35,8 +35,8 @@ test "a queue's cluster is all that it reaches through loops that share a queue"
   for index in 0..ends.size {
     var reached = Set<Int>()
     for _ in ends {
-      for ring in loops {
-        if ring.any(other => other == index or reached.has(other)) { reached.extend(ring) }
+      for indexes in loops {
+        if indexes.any(other => other == index or reached.has(other)) { reached.extend(indexes) }
       }
     }
 

@@ -105,7 +105,7 @@ fn loops_from_can_finish(path: [Edge], edges: [Edge], runs: [Int]) -> Bool {
     for e in path { common = common.gcd(runs[e.to]) }
 
     own_runs = path.map(e => runs[e.to] / common)
-    return play_ring(path, own_runs).runs == own_runs
+    return play_loop(path, own_runs).runs == own_runs
   }
 
   path.any(e => e.from == reached)
@@ -115,17 +115,17 @@ fn loops_from_can_finish(path: [Edge], edges: [Edge], runs: [Int]) -> Bool {
 // For each queue of a loop, how often its consumer ran, and what it then held.
 data Played { runs: List<Int>, held: List<i128> }
 
-// Passes items round the loop until each consumer is stuck, or has had its `most` runs.
-fn play_ring(ring: [Edge], most: [Int]) -> Played {
-  var played = Played { runs: List.filled(ring.size, 0), held: ring.map(e => i128(e.start)) }
+// Passes items round the loop until each consumer lacks input, or has had its `most` runs.
+fn play_loop(links: [Edge], most: [Int]) -> Played {
+  var played = Played { runs: List.filled(links.size, 0), held: links.map(e => i128(e.start)) }
   loop {
     before = copy played.runs
-    for at, e in ring {
-      next = (at + 1) % ring.size
+    for at, e in links {
+      next = (at + 1) % links.size
       times = Int(min(played.held[at] / e.takes, most[at] - played.runs[at]))
       played.runs[at] += times
       played.held[at] -= i128(times) * e.takes
-      played.held[next] += i128(times) * ring[next].makes
+      played.held[next] += i128(times) * links[next].makes
     }
 
     if played.runs == before { return played }
@@ -278,19 +278,20 @@ pub fn quote(edges: [Edge], index: Int) -> Text {
 // The report's queues form a loop, and its numbers are those of playing that loop until it stops.
 pub fn expect_true_stall(edges: [Edge], report: Str) {
   named = quoted_in(report)
-  ring = named.map(index => edges[index])
-  for at, e in ring { expect e.to == ring[(at + 1) % ring.size].from }
+  links = named.map(index => edges[index])
+  for at, e in links { expect e.to == links[(at + 1) % links.size].from }
 
-  Played { runs, held } = play_ring(ring, List.filled(ring.size, Int.max_value()))
-  var expected = "balance: stalled loop: {ring.map(e => "s{e.from} -> ").join("")}s{ring[0].from}\n"
+  Played { runs, held } = play_loop(links, List.filled(links.size, Int.max_value()))
+  var expected =
+    "balance: stalled loop: {links.map(e => "s{e.from} -> ").join("")}s{links[0].from}\n"
   expected.add("The rates match, but these queues start with too few items to keep it going:\n")
-  for at, e in ring {
+  for at, e in links {
     outcome = if runs[at] == 0 { "never runs" } else { "can't get past run {runs[at]}" }
     expected.add(quote(edges, named[at]))
     expected.add("    s{e.to} {outcome}: it needs {e.takes}, and the queue holds {held[at]}\n")
   }
 
-  if ring.all(e => e.open is none) {
+  if links.all(e => e.open is none) {
     expected.add("Write \"start auto\" on one of these lines to have the number worked out.\n")
   }
 

@@ -6,7 +6,7 @@ import ./progress { Progress }
 import ./room { Room }
 import ./stall { Stall }
 
-// In each round, every stage runs as far as it can. Looks for a stuck loop after 1, 2, 4 and so on,
+// In each round, every stage runs as far as it can. Looks for a stall after 1, 2, 4 and so on,
 // up to `rounds`. Rounds that repeat are skipped, and it gives up after `most_played` others.
 pub fn stall_within(balanced: Balanced, rounds: Int, most_played: Int = Int.max_value()) -> Stall? {
   claim if result is some(found) {
@@ -22,14 +22,14 @@ pub fn stall_within(balanced: Balanced, rounds: Int, most_played: Int = Int.max_
     laps.after_step(edit progress, room, last_step: next_look)
     if laps.steps < next_look { continue }
 
-    if stuck_loop(progress) is some(found) { return found }
+    if stalled_loop(progress) is some(found) { return found }
     next_look *= 2
   }
 
   none
 }
 
-fn stuck_loop(progress: Progress) -> Stall? {
+fn stalled_loop(progress: Progress) -> Stall? {
   claim if result is some(found) {
     every queue in found.queues { progress.balanced.pipeline.queues.has(queue) }
   }

@@ -7,14 +7,14 @@
 //    stays with one stage's needs until they're met, so a long loop can keep it from the others.
 // 2. src/rounds.stet gives every stage a turn. It finds a stall that a few runs reach, whatever
 //    lies beside it, but it never shows that there's none.
-// 3. src/rings.stet tries each ring by itself. It answers either way where fast loops have no laps
-//    to skip, but there can be too many rings to try.
+// 3. src/each_loop.stet tries each loop by itself. It answers either way where fast loops have no
+//    laps to skip, but there can be too many loops to try.
 //
 // The scheduler leads. Each time that the steps it has played have doubled, the other two start
 // afresh, in that order, on a fraction of its work. So they add little where they don't help.
 import ./balance { Balanced }
+import ./each_loop
 import ./meaning { has_schedule }
-import ./rings
 import ./rounds
 import ./schedule { Rehearsal, Scheduler }
 import ./stall { Stall }
@@ -22,8 +22,8 @@ import ./stall { Stall }
 // A round visits every stage and queue, and it takes this many steps to earn each visit.
 const steps_per_round_visit = 8
 
-// It takes this many steps to earn a visit to one queue of a ring.
-const steps_per_ring_visit = 4
+// It takes this many steps to earn a visit to one queue of a single loop.
+const steps_per_loop_visit = 4
 
 // These limit the work of choosing which loop to report, once it's known that one stalls. Each is
 // about a second's worth. See `stall_to_report`.
@@ -49,8 +49,8 @@ pub fn stall_to_report(take loops: Balanced) -> Stall? {
     match found.by {
       :rounds => return found.stall
       // The other two searches may yet meet a different stall.
-      :rings if search.rehearsal.steps_played < most_steps_to_choose => {}
-      :rings | :scheduler => return search.stall_in_skipped_rounds() else found.stall
+      :each_loop if search.rehearsal.steps_played < most_steps_to_choose => {}
+      :each_loop | :scheduler => return search.stall_in_skipped_rounds() else found.stall
     }
   }
 }
@@ -87,7 +87,7 @@ type Search {
   checkpoint: Int,  // the other two searches run when this many steps have been played
 }
 
-type Finder = scheduler | rounds | rings
+type Finder = scheduler | rounds | each_loop
 
 data Found { stall: Stall, by: Finder }
 
@@ -118,9 +118,9 @@ fn Search.next_stall(edit self) -> Found? {
       return Found { stall, by: :rounds }
     }
 
-    match rings.try_each(loops, steps / steps_per_ring_visit) {
+    match each_loop.search(loops, steps / steps_per_loop_visit) {
       :clear => return none
-      :stalled(stall) => return Found { stall, by: :rings }
+      :stalled(stall) => return Found { stall, by: :each_loop }
       :gave_up => {}
     }
   }

@@ -25,8 +25,8 @@ fn stall_by_every_step(loops: Balanced) -> Stall? {
 
     rounds_made = due
     short = loops.pipeline.queues.filter(queue => by_rounds.held(queue) < queue.consumes)
-    if Pipeline(loops.pipeline.names, short).find_loop() is some(stuck) {
-      return Stall(stuck, by_rounds.done)
+    if Pipeline(loops.pipeline.names, short).find_loop() is some(queues) {
+      return Stall(queues, by_rounds.done)
     }
   }
 

@@ -60,8 +60,9 @@ fn fewest_items(queues: [Queue], cluster: [Size], index: Size, low: Count) -> Co
   all_taken = i128(queue.consumes) * trial.runs[queue.consumer]
   var least = low, enough = Int(min(all_taken, queue.start))
 
-  // Many queues need no more than their lowest. But far too few items can circle a loop trillions
-  // of times before it stalls, so this try is brief, and the search comes down from above.
+  // Many queues need no more than their lowest. But far too few items can go round a loop
+  // trillions of times before it stalls, so this try is brief, and the search comes down from
+  // above.
   trial.set_start(at, low)
   if stall_search.finishes_soon(trial) { return low }
 

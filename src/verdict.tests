@@ -7,7 +7,7 @@ pub fn stalled_lines(text: Str) -> List<Int>? {
   found.queues.map(queue => queue.line)
 }
 
-test "a stall names its loop in order, and not the stages that are stuck behind it" {
+test "a stall names its loop in order, and not the stages that wait behind it" {
   expect stalled_lines("in 1 -> 1 a\na 1 -> 1 b\nc 1 -> 1 a\nb 1 -> 1 c\nc 1 -> 1 out") == [2, 4, 3]
   expect stalled_lines("a 1 -> 1 b\nb 1 -> 1 a start 1\nb 1 -> 1 c\nc 1 -> 1 b") == [3, 4]
   expect stalled_lines("a 1 -> 1 b\nx 1 -> 1 x") == [2]
@@ -33,7 +33,7 @@ test "loops are judged without running the whole schedule" {
 }
 
 test "too many runs come before a stall, and only from 2^63 on" {
-  stuck = "x 1 -> 1 x\n"
-  expect verdict_on("{stuck}a {1 << 62} -> 1 b\nb 2 -> 1 c") is :too_many_runs
-  expect verdict_on("{stuck}a {Int.max_value() / 7} -> 1 b\nb 7 -> 1 c") is :stalled(_)
+  stalled = "x 1 -> 1 x\n"
+  expect verdict_on("{stalled}a {1 << 62} -> 1 b\nb 2 -> 1 c") is :too_many_runs
+  expect verdict_on("{stalled}a {Int.max_value() / 7} -> 1 b\nb 7 -> 1 c") is :stalled(_)
 }

@@ -1,4 +1,4 @@
-// Why it's enough to rule out every jam, which is what src/rings.stet does.
+// Why it's enough to rule out every jam, which is what src/each_loop.stet does.
 import ../balance { Balanced }
 import ../meaning { Order, RunCounts, has_schedule, is_schedule }
 import ../pipeline { Queue }

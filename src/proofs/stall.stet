@@ -15,8 +15,10 @@ pub spec fn is_copy(copied: Queue, queue: Queue, stages: [Stage]) -> Bool {
 
 // The queues have a loop like the stalled one, which starts with no more items.
 pub spec fn has_loop_like(queues: [Queue], stall: Stall, stages: [Stage]) -> Bool {
-  every stuck in stall.queues {
-    any queue in queues { is_copy(stuck, queue, stages) and queue.start <= stuck.start }
+  every copied in stall.queues {
+    any queue in queues {
+      is_copy(copied, queue, stages) and queue.start <= copied.start
+    }
   }
 }
 
@@ -24,8 +26,8 @@ pub spec fn has_loop_like(queues: [Queue], stall: Stall, stages: [Stage]) -> Boo
 proof fn like_loop_gets_no_further(stall: Stall, queues: [Queue], stages: [Stage], order: [Stage]) {
   require has_loop_like(queues, stall, stages)
   require every queue in queues { never_starves(queue, order) }
-  claim every stuck in stall.queues {
-    order.count_of(stages[stuck.consumer]) <= stall.done[stuck.consumer]
+  claim every copied in stall.queues {
+    order.count_of(stages[copied.consumer]) <= stall.done[copied.consumer]
   }
 
   if order.size > 0 {
@@ -33,13 +35,13 @@ proof fn like_loop_gets_no_further(stall: Stall, queues: [Queue], stages: [Stage
     like_loop_gets_no_further(stall, queues, stages, before)
 
     // No producer has got further, so no queue has the items for its consumer to be the first.
-    prove every stuck in stall.queues {
-      before.count_of(stages[stuck.producer]) <= stall.done[stuck.producer]
+    prove every copied in stall.queues {
+      before.count_of(stages[copied.producer]) <= stall.done[copied.producer]
     }
   }
 }
 
-// Repeating a schedule would take every stage past the point where its copy is stuck.
+// Repeating a schedule would take every stage past the point where its copy stalled.
 pub proof fn rules_out_like_loops(stall: Stall, pipeline: Pipeline, stages: [Stage]) {
   require has_loop_like(pipeline.queues, stall, stages)
   claim not has_schedule(pipeline)

@@ -1,9 +1,9 @@
-// Looks for a stall in each ring by itself. A ring is a loop that passes no stage twice, and a
-// pipeline only stalls if one of its rings does.
+// Looks for a stall in each loop by itself, since a pipeline only stalls if one of its loops does.
+// src/stall_search.stet says when, and why.
 //
-// A ring is never held to the pace of another, so it takes no more turns than its slowest stage has
-// runs. But there can be exponentially many rings, so the search has a budget.
-part proofs/rings
+// A loop is never held to the pace of another, so its items go round no more often than its slowest
+// stage runs. But there can be exponentially many loops, so the search has a budget.
+part proofs/each_loop
 
 import ./balance { Balanced }
 import ./divisors
@@ -14,11 +14,11 @@ import ./stall { Stall }
 
 pub type Finding = clear | stalled(Stall) | gave_up
 
-// The search recurses for each queue of a ring.
-const longest_ring = 1000
+// The search recurses for each queue of a loop.
+const longest_loop = 1000
 
 // The budget is in visits to a queue.
-pub fn try_each(balanced: Balanced, budget: Int) -> Finding {
+pub fn search(balanced: Balanced, budget: Int) -> Finding {
   claim if result is :clear { has_schedule(balanced.pipeline) }
   claim if result is :stalled(found) {
     every queue in found.queues { balanced.pipeline.queues.has(queue) }
@@ -37,8 +37,8 @@ pub fn try_each(balanced: Balanced, budget: Int) -> Finding {
   :clear
 }
 
-// Tries each ring that lies upstream of `stage`, or goes on from it along the path. The first
-// `cleared` stages are known to be on no ring that stalls.
+// Tries each loop that lies upstream of `stage`, or goes on from it along the path. The first
+// `cleared` stages are known to be on no loop that stalls.
 fn search_upstream(
   balanced: Balanced,
   cleared: Size,
@@ -57,7 +57,7 @@ fn search_upstream(
     invariant are_ruled_out(balanced, path, stage, balanced.pipeline.queues_at[stage][..at])
 
     budget -= path.size + 1
-    if budget < 0 or path.size == longest_ring { return :gave_up }
+    if budget < 0 or path.size == longest_loop { return :gave_up }
 
     queue = balanced.pipeline.queues[index]
     if queue.consumer != stage or queue.producer < cleared { continue }
@@ -75,34 +75,34 @@ fn search_upstream(
   :clear
 }
 
-// Passes items round the ring until it's back where it started, or stuck.
-fn play(balanced: Balanced, ring: [Queue], edit budget: Int) -> Finding {
-  proved require is_ring(balanced, ring)
-  claim if result is :clear { is_never_stuck(ring) }
+// Passes items round the loop until it's back where it started, or stalls.
+fn play(balanced: Balanced, queues: [Queue], edit budget: Int) -> Finding {
+  proved require is_loop(balanced, queues)
+  claim if result is :clear { never_stalls(queues) }
   claim if result is :stalled(found) {
-    every queue in found.queues { ring.has(queue) }
+    every queue in found.queues { queues.has(queue) }
   }
 
-  repeats = common_factor(balanced, ring)
+  periods = period_count(balanced, queues)
   var done = Count(0)  // by the first queue's producer
-  while done < balanced.runs[ring[0].producer] / repeats {
-    invariant gets_past(ring, ring[0].producer, done)
+  while done < balanced.runs[queues[0].producer] / periods {
+    invariant gets_past(queues, queues[0].producer, done)
 
-    budget -= ring.size
+    budget -= queues.size
     if budget < 0 { return :gave_up }
 
     var runs = done
-    for at, queue in ring {
-      invariant gets_past(ring, ring[if at == ring.size { 0 } else { at }].producer, runs)
+    for at, queue in queues {
+      invariant gets_past(queues, queues[if at == queues.size { 0 } else { at }].producer, runs)
 
       runs = runs_fed(balanced, queue, runs)
     }
 
-    if runs == done { return :stalled(stall_at(balanced, ring, done)) }
+    if runs == done { return :stalled(stall_at(balanced, queues, done)) }
     done = runs
   }
 
-  proof one_period_decides(balanced, ring, repeats)
+  proof one_period_decides(balanced, queues, periods)
   :clear
 }
 
@@ -112,15 +112,15 @@ fn runs_fed(balanced: Balanced, queue: Queue, runs: Count) -> Count {
   Int(min(fed, balanced.runs[queue.consumer]))
 }
 
-// Returns how many of the ring's own schedules make up the pipeline's.
-fn common_factor(balanced: Balanced, ring: [Queue]) -> divisors.Positive {
-  proved require is_ring(balanced, ring)
-  claim every queue in ring { balanced.runs[queue.producer] % result == 0 }
+// A period is the loop's own shortest schedule. Returns how many of them make up the pipeline's.
+fn period_count(balanced: Balanced, queues: [Queue]) -> divisors.Positive {
+  proved require is_loop(balanced, queues)
+  claim every queue in queues { balanced.runs[queue.producer] % result == 0 }
 
-  var factor = divisors.Positive(balanced.runs[ring[0].producer])
-  for at, queue in ring {
+  var factor = divisors.Positive(balanced.runs[queues[0].producer])
+  for at, queue in queues {
     runs = balanced.runs[queue.producer]
-    prove every earlier in ring[..at + 1] {
+    prove every earlier in queues[..at + 1] {
       balanced.runs[earlier.producer] % divisors.euclid(factor, runs) == 0
     } by {
       divisors.gcd_divides_multiples(factor, runs, balanced.runs[earlier.producer])
@@ -132,14 +132,14 @@ fn common_factor(balanced: Balanced, ring: [Queue]) -> divisors.Positive {
   factor
 }
 
-fn stall_at(balanced: Balanced, ring: [Queue], first_runs: Count) -> Stall {
-  claim every queue in result.queues { ring.has(queue) }
+fn stall_at(balanced: Balanced, queues: [Queue], first_runs: Count) -> Stall {
+  claim every queue in result.queues { queues.has(queue) }
 
   var done = List.filled(balanced.runs.size, Count(0))
-  done[ring[0].producer] = first_runs
-  for queue in ring {
+  done[queues[0].producer] = first_runs
+  for queue in queues {
     done[queue.consumer] = runs_fed(balanced, queue, done[queue.producer])
   }
 
-  Stall(ring, done)
+  Stall(queues, done)
 }

@@ -1,4 +1,4 @@
-part of rings
+part of each_loop
 
 // Each queue of the path leads to the producer of the next.
 spec fn is_path(balanced: Balanced, path: [Queue]) -> Bool {
@@ -6,8 +6,10 @@ spec fn is_path(balanced: Balanced, path: [Queue]) -> Bool {
     and every at in 1..path.size { path[at - 1].consumer == path[at].producer }
 }
 
-spec fn is_ring(balanced: Balanced, ring: [Queue]) -> Bool {
-  is_path(balanced, ring) and ring.size > 0 and ring[ring.size - 1].consumer == ring[0].producer
+spec fn is_loop(balanced: Balanced, queues: [Queue]) -> Bool {
+  is_path(balanced, queues)
+    and queues.size > 0
+    and queues[queues.size - 1].consumer == queues[0].producer
 }
 
 spec fn are_short(queues: [Queue], done: [Int]) -> Bool {
@@ -39,40 +41,40 @@ spec fn are_ruled_out(balanced: Balanced, path: [Queue], stage: Stage, indexes: 
   }
 }
 
-// Wherever the ring is stuck, the stage has made at least this many runs. Only the first stage's
+// Wherever the loop stalls, the stage has made at least this many runs. Only the first stage's
 // count is taken not to be negative.
-spec fn gets_past(ring: [Queue], stage: Stage, runs: Int) -> Bool {
-  ring.size > 0 and every done: RunCounts {
-    if are_short(ring, done.runs) and done.runs[ring[0].producer] >= 0 {
+spec fn gets_past(queues: [Queue], stage: Stage, runs: Int) -> Bool {
+  queues.size > 0 and every done: RunCounts {
+    if are_short(queues, done.runs) and done.runs[queues[0].producer] >= 0 {
       stage < done.runs.size and done.runs[stage] >= runs
     }
   }
 }
 
-spec fn is_never_stuck(ring: [Queue]) -> Bool {
-  ring.size > 0 and every done: RunCounts {
-    if are_short(ring, done.runs) { done.runs[ring[0].producer] < 0 }
+spec fn never_stalls(queues: [Queue]) -> Bool {
+  queues.size > 0 and every done: RunCounts {
+    if are_short(queues, done.runs) { done.runs[queues[0].producer] < 0 }
   }
 }
 
-// A ring that was stuck after a whole period would have been stuck a period earlier.
-proof fn one_period_decides(balanced: Balanced, ring: [Queue], repeats: Int) {
-  require is_ring(balanced, ring), repeats >= 1
-  require every queue in ring { balanced.runs[queue.producer] % repeats == 0 }
-  require gets_past(ring, ring[0].producer, balanced.runs[ring[0].producer] / repeats)
-  claim is_never_stuck(ring)
+// A loop that stalled after a whole period would have stalled a period earlier.
+proof fn one_period_decides(balanced: Balanced, queues: [Queue], periods: Int) {
+  require is_loop(balanced, queues), periods >= 1
+  require every queue in queues { balanced.runs[queue.producer] % periods == 0 }
+  require gets_past(queues, queues[0].producer, balanced.runs[queues[0].producer] / periods)
+  claim never_stalls(queues)
 
-  period = range_list(0, balanced.runs.size).map(stage => balanced.runs[stage] / repeats)
-  prove every at, queue in ring { balances(queue, period) } by {
-    next = ring[if at + 1 == ring.size { 0 } else { at + 1 }]
-    prove next.producer == queue.consumer and balanced.runs[next.producer] % repeats == 0
-    quotients_balance(queue, balanced.runs[queue.producer], balanced.runs[queue.consumer], repeats)
+  period = range_list(0, balanced.runs.size).map(stage => balanced.runs[stage] / periods)
+  prove every at, queue in queues { balances(queue, period) } by {
+    next = queues[if at + 1 == queues.size { 0 } else { at + 1 }]
+    prove next.producer == queue.consumer and balanced.runs[next.producer] % periods == 0
+    quotients_balance(queue, balanced.runs[queue.producer], balanced.runs[queue.consumer], periods)
   }
 
   prove every done: RunCounts {
-    if are_short(ring, done.runs) { done.runs[ring[0].producer] < 0 }
+    if are_short(queues, done.runs) { done.runs[queues[0].producer] < 0 }
   } by {
-    is_stuck_before_the_start(ring, period, done)
+    stalls_before_the_start(queues, period, done)
   }
 }
 
@@ -82,12 +84,14 @@ proof fn quotients_balance(queue: Queue, made: Int, taken: Int, factor: Int) {
   claim queue.produces * (made / factor) == queue.consumes * (taken / factor)
 }
 
-proof fn is_stuck_before_the_start(ring: [Queue], period: [Int], done: RunCounts) {
-  require ring.size > 0, are_short(ring, done.runs), every queue in ring { balances(queue, period) }
+proof fn stalls_before_the_start(queues: [Queue], period: [Int], done: RunCounts) {
+  require queues.size > 0,
+    are_short(queues, done.runs),
+    every queue in queues { balances(queue, period) }
 
-  spec first = ring[0].producer
+  spec first = queues[0].producer
 
-  require period[first] >= 1, gets_past(ring, first, period[first])
+  require period[first] >= 1, gets_past(queues, first, period[first])
 
   claim done.runs[first] < 0
 
@@ -96,6 +100,6 @@ proof fn is_stuck_before_the_start(ring: [Queue], period: [Int], done: RunCounts
   if done.runs[first] >= 0 {
     size = min(done.runs.size, period.size)
     earlier = RunCounts { runs: range_list(0, size).map(stage => done.runs[stage] - period[stage]) }
-    is_stuck_before_the_start(ring, period, earlier)
+    stalls_before_the_start(queues, period, earlier)
   }
 }
