@@ -61,7 +61,7 @@ pub fn portion(queue: Queue, stage: Stage, balanced: Balanced, batched: Stage?) 
 // can make all their runs are left out.
 //
 // This is Bellman and Ford's method. A limit that's passed round a loop only comes back lower if
-// that loop stalls, so there are no more rounds than stages, however large the numbers are.
+// that loop stalls, so there are no more passes than stages, however large the numbers are.
 fn limits_without(balanced: Balanced, idle: Stage) -> Map<Stage, Count> {
   claim are_limits(result, balanced.pipeline, idle)
 

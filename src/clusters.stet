@@ -2,7 +2,7 @@
 // but loops that only meet at a stage needn't be. Each loop lies within a cluster, so the starting
 // items of one cluster make no difference to whether another stalls.
 //
-// These are the biconnected components of each loop group.
+// These are the biconnected components among the stages of each rank.
 import graph
 import ./forest { Forest }
 import ./pipeline { Pipeline, Stage }

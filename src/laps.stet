@@ -7,8 +7,8 @@
 // Skipping to there gives just what playing would have: the same runs, peaks and number of steps.
 //
 // Laps are found by comparing each step with a mark, which is moved at doubling intervals. This is
-// Brent's method. A lap may have skipped laps inside it, so the marks are in levels, and each skip
-// on one level counts as a step on the next.
+// Brent's method. A lap may have skipped laps inside it, so the marks are in tiers, and each skip
+// in one tier counts as a step in the next.
 import ./pipeline { Stage }
 import ./progress { Mark, Progress }
 import ./room { Room, Wait }
@@ -16,20 +16,20 @@ import ./room { Room, Wait }
 pub type Laps {
   batched: Stage?,               // as the steps were chosen with
   pub readonly steps: i128 = 0,  // those that were skipped too
-  levels: List<Level> = [],
+  tiers: List<Tier> = [],
   suspect: Size = 0,  // the queue that last ruled out a lap, and will likely do so again
 }
 
-data Level {
-  marked_at: i128? = none,  // the steps before this level's mark, if it has one
+data Tier {
+  marked_at: i128? = none,  // the steps before this tier's mark, if it has one
   interval: Int,
-  age: Int = 0,  // the steps on this level since the interval began
+  age: Int = 0,  // the steps in this tier since the interval began
 }
 
 pub fn Laps.new(batched: Stage?) -> Laps { Laps { batched } }
 
 // Earlier steps say nothing of later ones once the room has changed.
-pub fn Laps.forget(edit self) { @levels.clear() }
+pub fn Laps.forget(edit self) { @tiers.clear() }
 
 // Counts a step that was just made, and skips any laps that follow, to at most `last_step`.
 pub fn Laps.after_step(
@@ -43,42 +43,42 @@ pub fn Laps.after_step(
   @steps += 1
   var depth = 0
   while @skip(edit progress, room, depth, last_step) {
-    @levels[depth] = Level.new(progress, depth)
+    @tiers[depth] = Tier.new(progress, depth)
     depth += 1
   }
 
-  if depth == @levels.size { @levels.push(Level.new(progress, depth)) }
+  if depth == @tiers.size { @tiers.push(Tier.new(progress, depth)) }
 
-  edit level = @levels[depth]
-  level.age += 1
-  if level.age == level.interval {
+  edit tier = @tiers[depth]
+  tier.age += 1
+  if tier.age == tier.interval {
     progress.set_mark(depth)
-    level = Level { marked_at: @steps, interval: 2 * level.interval }
+    tier = Tier { marked_at: @steps, interval: 2 * tier.interval }
   }
 }
 
 // A mark or a skip visits the whole pipeline, so it's put off until the steps have cost as much.
-fn Level.new(progress: Progress, depth: Size) -> Level {
-  Level { interval: if depth == 0 { progress.balanced.pipeline.size() } else { 1 } }
+fn Tier.new(progress: Progress, depth: Size) -> Tier {
+  Tier { interval: if depth == 0 { progress.balanced.pipeline.size() } else { 1 } }
 }
 
-// Returns whether the steps since this level's mark were a lap that could be repeated.
+// Returns whether the steps since this tier's mark were a lap that could be repeated.
 fn Laps.skip(edit self, edit progress: Progress, room: Room, depth: Size, last_step: i128) -> Bool {
   claim progress.balanced == old progress.balanced
 
-  marked_at = @levels.get(depth)?.marked_at else return false
-  repeats = @repeats(progress, room, progress.marks[depth]) else return false
+  marked_at = @tiers.get(depth)?.marked_at else return false
+  ahead = @laps_ahead(progress, room, progress.marks[depth]) else return false
   length = @steps - marked_at
-  times = Int(min(repeats, (last_step - @steps) / length))
+  times = Int(min(ahead, (last_step - @steps) / length))
   if times == 0 { return false }
 
-  progress.repeat(depth, times)
+  progress.repeat_lap(depth, times)
   @steps += length * times
   true
 }
 
 // Returns how many more times the steps since the mark would be chosen, or none if they wouldn't.
-fn Laps.repeats(edit self, progress: Progress, room: Room, mark: Mark) -> Int? {
+fn Laps.laps_ahead(edit self, progress: Progress, room: Room, mark: Mark) -> Int? {
   queues = progress.balanced.pipeline.queues
   var most = i128(Int.max_value())
   for _ in queues {

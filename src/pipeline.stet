@@ -71,8 +71,10 @@ fn Pipeline.flow(self) -> graph.Graph {
   graph.Graph.from_edges(@names.size, edges) else panic("over 2^30 stages or queues")
 }
 
-// Groups the stages that lie on a loop together. Groups that are further downstream come first.
-pub fn Pipeline.loop_groups(self) -> graph.Components { @flow().strongly_connected_components() }
+// Returns the stages from the highest rank to the lowest.
+pub fn Pipeline.upstream_first(self) -> List<Stage> {
+  @flow().strongly_connected_components().order.reversed().map(stage => Size(stage))
+}
 
 // Returns the queues of some loop, in the order that items flow, or none if there's no loop.
 pub fn Pipeline.find_loop(self) -> List<Queue>? {
@@ -108,14 +110,14 @@ pub spec fn Pipeline.flows_down(self, ranks: [u32]) -> Bool {
     and every queue in @queues { ranks[queue.producer] >= ranks[queue.consumer] }
 }
 
-// Gives each stage a rank, which it shares only with the stages that it's on a loop with.
+// Gives each stage a rank. Two stages share one just when items can flow from each to the other.
 pub fn Pipeline.ranks(self) -> List<u32> {
   claim @flows_down(result)
 
   // The library doesn't prove the order of its components.
-  ranks = @loop_groups().labels
+  ranks = @flow().strongly_connected_components().labels
   if @queues.any(queue => ranks[queue.producer] < ranks[queue.consumer]) {
-    panic("a queue between two loop groups leads upstream")
+    panic("a queue leads to a higher rank")
   }
 
   ranks

@@ -102,7 +102,7 @@ pub fn Progress.gain_since(self, mark: Mark, queue: Queue) -> i128 {
 }
 
 // Makes the runs since the mark at `index` again, `times` times over.
-pub fn Progress.repeat(edit self, index: Size, times: Int) {
+pub fn Progress.repeat_lap(edit self, index: Size, times: Int) {
   require times >= 0
   claim @balanced == old @balanced
 

@@ -2,8 +2,9 @@
 //
 // Each queue is allowed some room. A stage that lacks input or room waits for the stage at the
 // other end of that queue, which may wait for another, and the first one that's free runs. If the
-// waits come round in a circle and one of them is for room, that queue is given more. If they're
-// all for input, the loop has stalled. This is Parks's method for process networks.
+// waits lead back to an earlier stage, that's a deadlock. If one of its waits is for room, that
+// queue is given more. If they're all for input, a loop has stalled. This is Parks's method for
+// process networks.
 //
 // A batched stage waits until it has input and room for all of its runs.
 part rehearsal
@@ -132,7 +133,7 @@ fn Policy.new(balanced: Balanced, take room: Room, batched: Stage?, may_grow: Ma
     room,
     batched,
     may_grow,
-    goals: balanced.pipeline.loop_groups().order.reversed().map(stage => Size(stage)),
+    goals: balanced.pipeline.upstream_first(),
     waits: [],
     waiting_at: List.filled(count, none),
     cleared: List.filled(count, Size(0)),
@@ -144,7 +145,7 @@ fn Policy.free_stage(edit self, progress: Progress) -> Stage? {
   loop {
     stage = try @awaited_stage(progress)
     if @waiting_at[stage] is some(position) {
-      @break_circle(progress, position)
+      @break_deadlock(progress, position)
       continue
     }
 
@@ -179,24 +180,24 @@ fn Policy.first_wait(edit self, progress: Progress, stage: Stage) -> Wait? {
   none
 }
 
-// The waits from `first` on form a circle. Gives more room to the full queue among them that needs
-// the least, or fails with a Stall if there's none.
-fn Policy.break_circle(edit self, progress: Progress, first: Size) {
+// The waits from `first` on form a deadlock. Gives more room to the full queue among them that
+// needs the least, or fails with a Stall if there's none.
+fn Policy.break_deadlock(edit self, progress: Progress, first: Size) {
   claim if fails { not has_schedule(progress.balanced.pipeline) }
 
-  circle = copy @waits[first..]
-  growths = List.filled_by(circle.size, at => {
-    @growth(progress, circle[at], circle[(at + circle.size - 1) % circle.size])
+  deadlock = copy @waits[first..]
+  growths = List.filled_by(deadlock.size, at => {
+    @growth(progress, deadlock[at], deadlock[(at + deadlock.size - 1) % deadlock.size])
   })
 
   cheapest = growths.filter_map(growth => growth).min() else {
-    found = Stall(circle.reversed().map(wait => queue_of(progress, wait)), progress.done)
+    found = Stall(deadlock.reversed().map(wait => queue_of(progress, wait)), progress.done)
     proof stall.rules_out_a_schedule(found, progress.balanced.pipeline)
     fail found
   }
 
   at = growths.find(cheapest) else panic("the least growth is one of them")
-  @room.sizes[circle[at].queue] += cheapest
+  @room.sizes[deadlock[at].queue] += cheapest
   @growths += 1
   @end_waits_from(first + at)
 }

@@ -2,10 +2,10 @@ import random
 import ./helpers { solved }
 
 // Returns the schedule, as in "4a b", and the most that each queue held.
-fn plan(text: Str, together: Str? = none) -> (Text, List<i128>) {
+fn plan(text: Str, batch: Str? = none) -> (Text, List<i128>) {
   balanced = solved(text)
   pipeline = balanced.pipeline
-  batched = pipeline.names.find_where(name => name == together)
+  batched = pipeline.names.find_where(name => name == batch)
   var scheduler = Scheduler(balanced, Room.least(balanced, batched), batched), words = List<Text>()
   while scheduler.next() is some(step) {
     name = pipeline.names[step.stage]
