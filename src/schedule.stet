@@ -142,16 +142,18 @@ fn Policy.new(balanced: Balanced, take room: Room, batched: Stage?, may_grow: Ma
 
 // Returns a stage that has input and room for a run, or none if every stage is finished.
 fn Policy.free_stage(edit self, progress: Progress) -> Stage? {
+  var stage = try @awaited_stage(progress)
   loop {
-    stage = try @awaited_stage(progress)
     if @waiting_at[stage] is some(position) {
       @break_deadlock(progress, position)
+      stage = try @awaited_stage(progress)
       continue
     }
 
     wait = @first_wait(progress, stage) else return stage
     @waiting_at[stage] = @waits.size
     @waits.push(wait)
+    stage = queue_of(progress, wait).across_from(stage)
   }
 }
 
