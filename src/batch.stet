@@ -6,7 +6,7 @@ part proofs/batch
 
 import ./balance { Balanced }
 import ./draft { Draft }
-import ./meaning { Order, can_run_together, is_schedule, is_together, level, never_starves }
+import ./meaning { Order, can_run_together, is_schedule, is_together, never_starves }
 import ./pipeline { Count, Pipeline, Queue, Stage }
 import ./progress { never_negative }
 import ./proofs/schedules

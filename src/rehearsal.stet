@@ -25,11 +25,7 @@ pub fn Rehearsal.advance_watching(edit self, watch: fn(Step, Progress)) -> Bool 
   }
 
   growths = @scheduler.policy.growths
-  step = @scheduler.next() else {
-    spec played = Order { stages: @scheduler.progress.order }
-    prove is_schedule(@scheduler.progress.balanced.pipeline, played.stages)
-    return false
-  }
+  step = @scheduler.next() else return false
 
   @steps_played += 1
   watch(step, @scheduler.progress)

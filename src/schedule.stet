@@ -12,7 +12,7 @@ part rehearsal
 import ./balance { Balanced }
 import ./batch { portion }
 import ./laps { Laps }
-import ./meaning { Order, has_schedule, is_schedule, level, then_run }
+import ./meaning { has_schedule, level, then_run }
 import ./pipeline { Queue, Stage }
 import ./progress { Progress }
 import ./room { Room, Wait }

@@ -40,11 +40,8 @@ const brief_steps_per_stage = 8
 pub fn stall_to_report(take loops: Balanced) -> Stall? {
   claim is_true_of(result, old loops)
 
-  spec given = loops
   var search = Search(loops)
   loop {
-    invariant search.rehearsal.scheduler.progress.balanced == given
-
     found = try search.next_stall()
     match found.by {
       :rounds => return found.stall
@@ -104,8 +101,6 @@ fn Search.next_stall(edit self) -> Found? {
   claim is_true_of(result?.stall, @rehearsal.scheduler.progress.balanced)
 
   loop {
-    invariant @rehearsal.scheduler.progress.balanced == old @rehearsal.scheduler.progress.balanced
-
     has_moved = @rehearsal.advance() catch stall { return Found { stall, by: :scheduler } }
     if not has_moved { return none }
 

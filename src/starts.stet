@@ -1,7 +1,7 @@
 // Chooses a number for each open start.
 part proofs/starts
 
-import ./balance { Balanced }
+import ./balance
 import ./clusters { Clusters }
 import ./draft { Draft, spares_earlier }
 import ./meaning { has_schedule }

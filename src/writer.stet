@@ -3,7 +3,7 @@
 import io
 import ./draft { Draft }
 import ./layout
-import ./meaning { has_schedule, level }
+import ./meaning { has_schedule }
 import ./pipeline { Stage }
 import ./printout { Page, Plan, lines_of, order_of }
 import ./schedule { Scheduler, Step }

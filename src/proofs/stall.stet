@@ -67,6 +67,7 @@ pub proof fn no_order_gets_further(stall: Stall, order: [Stage]) {
   require every queue in stall.queues { never_starves(queue, order) }
   claim every queue in stall.queues { order.count_of(queue.consumer) <= stall.done[queue.consumer] }
 
+  // The stalled loop is like itself.
   like_loop_gets_no_further(stall, stall.queues, same_stages(stall), order)
 }
 
