@@ -23,6 +23,7 @@
 - Parts of a pipeline that no queue connects are balanced separately, and share one schedule.
 - Stages are listed in the order that they're first named, and queues in the order of their lines. Only runs of one stage in a row are folded into a step. The same input always gives the same output.
 - Small queues are preferred to a short schedule, also around a batch. Sizes are lowered in line order, so earlier lines are spared first, and a size may pass 2^63. A first schedule that wastes nothing is printed as it is.
+- Where only one route joins any two stages, whichever way the queues point, no schedule could use a smaller size. With a batch, only schedules that have it count.
 - A batch lies within one pass of the schedule. Runs at its end and at its start don't count as being in a row.
 - The warning about a batch comes before the output, and quotes the first of the stage's input queues that can't gather enough. It ends with advice to raise a LOW just when some numbers within the ranges would allow the batch.
 

@@ -74,8 +74,8 @@ The proofs cover every pipeline, from the point where the command line and the i
 | Open starts | Each gets a number in its range, and no other start changes. The numbers give a schedule *(checked)*, and any others that do have more items on the first line where they differ. | They give the same steps and sizes as their numbers written in. |
 | `--fill` | It prints those numbers in place of the open starts, and every other byte as it was. | The open starts are found at the right places in the text. |
 | `--together` | It changes no number of runs and no chosen start. The stage has just one step *(checked)*, unless no schedule has its runs in a row, and then a message is sent to standard error. | A warning only comes if the batch is impossible, and its numbers and advice are right. |
-| Faults | Exit codes 3 and 4 *(checked)* and 5 mean what the table below says. A name that the pipeline lacks always gets 2. Each of these sends a message and prints no answer, so none comes once printing has begun. | A report's words and numbers are right, and its queues show the fault by themselves. A stall is reported promptly. |
-| Input and output | An answer has the runs, the steps, the sizes and any chosen starts, and nothing else. After a failed write, nothing more is printed, and the exit code is 101, or 141 if the reader left. | The command line and the input are read correctly, and the columns line up. A full disk is noticed, and output that's cut short is the start of the whole. |
+| Faults | Exit code 3 only comes if no runs balance the rates *(checked)*. Code 4 only comes if they balance and no starts within the ranges give a schedule *(checked)*, and 5 if every solution has too many runs. A name after `--together` that the pipeline lacks always gets 2. Each of these sends a message and prints no answer, so none comes once printing has begun. | A report's words and numbers are right, and its queues show the fault by themselves. A stall that a few runs reach is reported promptly. |
+| Input and output | Without `--fill`, an answer has the runs, the steps, the sizes and any chosen starts, and nothing else. After a failed write, nothing more is printed, and the exit code is 101 or 141. It's only 141 if the reader left. | The command line and the input are read correctly, and the columns line up. A full disk is noticed, and output that's cut short is the start of the whole. |
 
 It's only tested that the command always reaches an answer, with no failed check and no overflow. The proofs don't say how long that takes, or that a message on standard error arrives, and they assume the claims of Stet's own libraries. The tests compare the whole command with a slow model on generated pipelines of up to 20 stages, and run it on 200,000 stages and on a schedule of 25 million steps.
 
